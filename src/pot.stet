@@ -1,0 +1,94 @@
+// Pays the pot. It's worked out rival by rival, so side pots need no rules of their own: the nth
+// chip of anyone's stake can only be won by a lookout who also staked n chips.
+import ./valley { Seat, seats }
+
+pub const starting_chips = 100
+pub const all_chips = seats * starting_chips
+
+pub type Chips = Int where 0 <= it <= all_chips
+
+// One lookout's part in a showdown. The distance can be in any unit.
+pub data Entry { stake: Chips, is_in: Bool, distance: Int }
+
+// For each rival's stake, how many of its chips each lookout won: `losses[rival][winner]`. The rest
+// of a stake goes back to its owner.
+pub type Losses = [[Chips; seats]; seats]
+
+pub spec fn beats(winner: Entry, rival: Entry) -> Bool {
+  winner.is_in and (not rival.is_in or winner.distance < rival.distance)
+}
+
+pub spec fn wins_outright(entries: [Entry; seats], seat: Seat) -> Bool {
+  every other in 0..seats { other == seat or beats(entries[seat], entries[other]) }
+}
+
+// What must hold of the chips that each lookout won from the first `paid` chips of a rival's stake.
+pub spec fn is_fair(entries: [Entry; seats], rival: Seat, won: [Chips; seats], paid: Int) -> Bool {
+  at_stake = min(entries[rival].stake, paid)
+  won.sum() <= at_stake and every seat in 0..seats {
+    matched = min(entries[seat].stake, at_stake)
+
+    // Nobody wins more from a rival than they staked themselves.
+    won[seat] <= matched
+      // Chips only go to someone who stayed in, from someone who dropped out or was farther off.
+      and (won[seat] == 0 or beats(entries[seat], entries[rival]))
+      // An outright winner gets every chip that they matched.
+      and (won[seat] == matched or seat == rival or not wins_outright(entries, seat))
+  }
+}
+
+pub fn settle(entries: [Entry; seats]) -> Losses {
+  claim every rival in 0..seats { is_fair(entries, rival, result[rival], all_chips) }
+
+  var losses: Losses = [[0; seats]; seats]
+  var totals = [0; seats]
+  for chip in 0..all_chips {
+    invariant every seat in 0..seats { is_fair(entries, seat, losses[seat], chip) }
+
+    for rival in 0..seats {
+      invariant every seat in 0..seats {
+        is_fair(entries, seat, losses[seat], if seat < rival { chip + 1 } else { chip })
+      }
+
+      if chip < entries[rival].stake and taker(entries, rival, chip, totals) is some(winner) {
+        losses[rival][winner] += 1
+        totals[winner] += 1
+      }
+    }
+  }
+
+  losses
+}
+
+// Returns who wins one chip of a rival's stake, or none if the rival keeps it. Of lookouts who tie,
+// it goes to the one who has won least so far, which splits a pot evenly.
+fn taker(entries: [Entry; seats], rival: Seat, chip: Int, totals: [Int; seats]) -> Seat? {
+  claim if result is some(winner) {
+    chip < entries[winner].stake and beats(entries[winner], entries[rival])
+  }
+
+  claim every seat in 0..seats {
+    if seat != rival and chip < entries[seat].stake and wins_outright(entries, seat) {
+      result == seat
+    }
+  }
+
+  var best: Seat? = none
+  for seat, entry in entries {
+    if not entry.is_in or entry.stake <= chip { continue }
+    if entries[rival].is_in and entries[rival].distance <= entry.distance { continue }
+    if best is some(leader)
+        and (entries[leader].distance, totals[leader]) <= (entry.distance, totals[seat]) {
+      continue
+    }
+
+    best = seat
+  }
+
+  best
+}
+
+// What a lookout won from all their rivals, less what they lost to them.
+pub fn net_gain(losses: Losses, seat: Seat) -> Int {
+  losses.sum(won => won[seat]) - losses[seat].sum()
+}
