@@ -1,0 +1,60 @@
+// Public hints about the storm. Each is the true answer to a question that's picked without looking
+// at the strike, so all the places that a hint allows stay equally likely.
+import random { Rng }
+import ./valley { Point, meters_per_step }
+
+pub const hints_per_flash = 2
+const rain_kilometers = 3
+
+// A landmark stands half a step north and west of its point, so no strike is ever level with one.
+pub table Landmark | x: Int | y: Int {
+  mill             | 15     | 14
+  kirk             | 32     | 12
+  tarn             | 24     | 18
+  ford             | 18     | 24
+  quarry           | 30     | 22
+}
+
+pub type Question = west_of | north_of | raining_at
+
+pub data Hint { question: Question, landmark: Landmark, answer: Bool }
+
+fn answer(question: Question, landmark: Landmark, strike: Point) -> Bool {
+  east = (strike.x - landmark.x) * meters_per_step + meters_per_step / 2
+  south = (strike.y - landmark.y) * meters_per_step + meters_per_step / 2
+  reach = rain_kilometers * 1000
+  match question {
+    :west_of => east < 0
+    :north_of => south < 0
+    :raining_at => east * east + south * south <= reach * reach
+  }
+}
+
+// Returns whether the hint would be true of a strike at this place.
+pub fn Hint.allows(self, place: Point) -> Bool { answer(@question, @landmark, place) == @answer }
+
+pub fn Hint.wording(self) -> Text {
+  place = "the {@landmark.name}"
+  match (@question, @answer) {
+    (:west_of, true) => "The radar puts the strike west of {place}."
+    (:west_of, false) => "The radar puts the strike east of {place}."
+    (:north_of, true) => "A shepherd saw it come down north of {place}."
+    (:north_of, false) => "A shepherd saw it come down south of {place}."
+    (:raining_at, true) =>
+      "It's pouring at {place}: the strike was within {rain_kilometers} km of it."
+    (:raining_at, false) => "It's dry at {place}: the strike was over {rain_kilometers} km from it."
+  }
+}
+
+// A flash's hints ask different questions about different landmarks.
+pub fn draw(strike: Point, edit weather: Rng) -> [Hint; hints_per_flash] {
+  claim every hint in result { hint.allows(strike) }
+
+  questions = weather.sample(Question.all, hints_per_flash)
+  landmarks = weather.sample(Landmark.all, hints_per_flash)
+  [ask(questions[0], landmarks[0], strike), ask(questions[1], landmarks[1], strike)]
+}
+
+fn ask(question: Question, landmark: Landmark, strike: Point) -> Hint {
+  Hint { question, landmark, answer: answer(question, landmark, strike) }
+}
