@@ -41,7 +41,7 @@ data Sample { stake: Chips, is_in: Bool, distance: Int } where 0 <= distance <= 
 fn side_pot_gains(samples: [Sample; seats]) -> [Int; seats] {
   var sixtieths = [0; seats], floor = 0
   for level in samples.map(sample => sample.stake).sorted() {
-    payers = [0, 1, 2, 3, 4].filter(seat => samples[seat].stake >= level)
+    payers = valley.everyone.filter(seat => samples[seat].stake >= level)
     contenders = payers.filter(seat => samples[seat].is_in)
     if contenders.map(seat => samples[seat].distance).min() is some(least) {
       winners = contenders.filter(seat => samples[seat].distance == least)

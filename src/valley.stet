@@ -5,6 +5,8 @@ pub const seats = 5
 // A lookout's place in the order of play, which goes clockwise around the hills.
 pub type Seat = Int where 0 <= it < seats
 
+pub const everyone: [Seat; seats] = [0, 1, 2, 3, 4]
+
 pub const width = 48
 pub const height = 36
 pub const meters_per_step = 200

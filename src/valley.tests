@@ -1,5 +1,3 @@
-const everyone: List<Seat> = [0, 1, 2, 3, 4]
-
 test "thunder takes about three seconds a kilometer" {
   expect count(0, hills[0]) == 0
   expect meters(0, Point { x: 27, y: 31 }) == 1000

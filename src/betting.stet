@@ -1,0 +1,147 @@
+// The betting on one flash. Everything here is public: it knows nothing of the strike.
+import ./hints { hints_per_flash }
+import ./pot { Chips }
+import ./valley { Seat, seats }
+
+// Rounds are numbered by how many hints are out, so the first is 0.
+pub type Round = Int where 0 <= it <= hints_per_flash
+
+// Calling when nothing is owed is a check. A raise is by that many chips on top of the call.
+pub type Action = drop | call | raise(Int)
+
+// An action as everyone saw it. `pot` and `owed` are from just before it.
+pub data Move { seat: Seat, round: Round, action: Action, pot: Int, owed: Chips }
+
+// `chips` are those still in hand, and `stake` is what has gone into the pot over all the rounds.
+pub data Player { chips: Chips, stake: Chips, is_in: Bool, has_acted: Bool = false }
+
+pub type Refusal = cannot_raise | too_small(least: Int) | too_large(most: Int)
+
+pub type Betting {
+  pub readonly players: [Player; seats],
+  pub readonly ante: Chips,
+  pub readonly round: Round = 0,
+  pub readonly moves: List<Move> = [],
+  opener: Seat,
+  next: Seat,  // The turn is the first from here that has something to decide.
+  last_raise: Int,
+}
+  // Betting only moves a lookout's own chips into their own stake, and dropping out is final.
+  claim every method {
+    every seat in 0..seats { only_stakes((old @players)[seat], @players[seat]) }
+  }
+
+pub spec fn only_stakes(before: Player, after: Player) -> Bool {
+  after.chips + after.stake == before.chips + before.stake
+    and after.stake >= before.stake
+    and (before.is_in or (not after.is_in and after.stake == before.stake))
+}
+
+pub fn Player.is_all_in(self) -> Bool { @is_in and @chips == 0 }
+
+fn Player.can_bet(self) -> Bool { @is_in and @chips > 0 }
+
+// Takes the antes. Someone with less puts in what they have, and someone with nothing sits out.
+pub fn Betting.new(chips: [Chips; seats], ante: Chips, opener: Seat) -> Betting {
+  require ante > 0
+  claim every seat, player in result.players { player.chips + player.stake == chips[seat] }
+
+  var players = [Player { chips: 0, stake: 0, is_in: false }; seats]
+  for seat, held in chips {
+    stake = min(held, ante)
+    players[seat] = Player { chips: held - stake, stake, is_in: held > 0 }
+  }
+
+  Betting { players, ante, opener, next: opener, last_raise: ante }
+}
+
+pub fn Betting.pot(self) -> Int { @players.sum(player => player.stake) }
+
+pub fn Betting.still_in(self) -> List<Seat> { valley.everyone.filter(seat => @players[seat].is_in) }
+
+fn Betting.highest_stake(self) -> Chips {
+  var highest: Chips = 0
+  for player in @players { highest = max(highest, player.stake) }
+  highest
+}
+
+// What a call would cost, which is never more than the lookout has.
+pub fn Betting.owed(self, seat: Seat) -> Chips {
+  min(@highest_stake() - @players[seat].stake, @players[seat].chips)
+}
+
+fn Betting.can_be_answered(self, seat: Seat) -> Bool {
+  valley.everyone.any(rival => rival != seat and @players[rival].can_bet())
+}
+
+// The least and the most that a lookout may raise by, or none if they can't raise.
+pub fn Betting.raise_limits(self, seat: Seat) -> (Int, Int)? {
+  most = @players[seat].chips - @owed(seat)
+  if most > 0 and @can_be_answered(seat) { (min(@last_raise, most), most) } else { none }
+}
+
+fn Betting.must_act(self, seat: Seat) -> Bool {
+  player = @players[seat]
+  player.can_bet() and (@owed(seat) > 0 or (not player.has_acted and @can_be_answered(seat)))
+}
+
+// Returns none once the round is over.
+pub fn Betting.turn(self) -> Seat? {
+  // A round only ends when everyone who's in has matched every other stake, or has nothing left.
+  claim if result is none { is_level(@players) }
+
+  for step in 0..seats {
+    seat = (@next + step) % seats
+    if @must_act(seat) { return seat }
+  }
+
+  none
+}
+
+pub spec fn is_level(players: [Player; seats]) -> Bool {
+  every player in players {
+    not player.is_in or player.chips == 0 or every other in players { other.stake <= player.stake }
+  }
+}
+
+pub fn Betting.is_over(self) -> Bool {
+  @turn() is none and (@round == hints_per_flash or @players.count(player => player.is_in) <= 1)
+}
+
+// Plays the action for the lookout whose turn it is.
+pub fn Betting.act(edit self, action: Action) {
+  claim if fails { identical(self, old self) }
+
+  seat = @turn() else panic("it's nobody's turn")
+  owed = @owed(seat)
+  move = Move { seat, round: @round, action, pot: @pot(), owed }
+  match action {
+    :drop => @players[seat].is_in = false
+    :call => @players[seat].put_in(owed)
+    :raise(amount) => {
+      (least, most) = @raise_limits(seat) else fail Refusal.cannot_raise
+      if amount < least { fail Refusal.too_small(least) }
+      if amount > most { fail Refusal.too_large(most) }
+      @players[seat].put_in(owed + amount)
+      @last_raise = max(@last_raise, amount)
+    }
+  }
+
+  @players[seat].has_acted = true
+  @next = (seat + 1) % seats
+  @moves.push(move)
+}
+
+fn Player.put_in(edit self, amount: Chips) {
+  @chips -= amount
+  @stake += amount
+}
+
+pub fn Betting.next_round(edit self) {
+  require @turn() is none and not @is_over()
+
+  @round += 1
+  @next = @opener
+  @last_raise = @ante
+  for edit player in @players { player.has_acted = false }
+}
