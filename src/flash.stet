@@ -1,0 +1,110 @@
+// One hand of the game. This module alone holds the strike. Until the betting is over, all that it
+// gives out is each lookout's View.
+import random { Rng }
+import ./betting { Action, Betting, Player }
+import ./hints { Hint, hints_per_flash }
+import ./pot { Chips, Entry, Losses }
+import ./valley { Point, Seat, seats }
+import ./view { View }
+
+pub type Flash { strike: Point, hints: [Hint; hints_per_flash], pub readonly betting: Betting }
+  claim every hint in @hints { hint.allows(@strike) }
+  // Nothing that happens in the betting moves the strike or changes a hint.
+  claim every method { @strike == old @strike and @hints == old @hints }
+
+pub fn Flash.new(take betting: Betting, edit weather: Rng) -> Flash {
+  claim identical(result.betting, old betting)
+
+  strike = Point { x: weather.below(valley.width), y: weather.below(valley.height) }
+  Flash { strike, hints: hints.draw(strike, edit weather), betting }
+}
+
+pub fn Flash.view(self, seat: Seat) -> View {
+  // Every count comes from the one strike, which neither a count nor a hint ever rules out.
+  claim result.seat == seat and result.count == valley.count(seat, @strike)
+  claim result.allows(@strike)
+
+  View { seat, count: valley.count(seat, @strike), hints: @public_hints(), betting: @betting }
+}
+
+pub fn Flash.public_hints(self) -> List<Hint> { @hints[..@betting.round] }
+
+// A lookout can't tell two flashes apart if their own count and all that's public are the same,
+// however the strikes, the other counts and the hints to come may differ.
+pub proof fn view_keeps_secrets(a: Flash, b: Flash, seat: Seat) {
+  require identical(a.betting, b.betting) and a.public_hints() == b.public_hints()
+  require a.view(seat).count == b.view(seat).count
+
+  claim identical(a.view(seat), b.view(seat))
+}
+
+pub fn Flash.act(edit self, action: Action) { @betting.act(action) }
+
+// Starts the next round of betting, and returns the hint that opens it.
+pub fn Flash.next_round(edit self) -> Hint {
+  claim result.allows(@strike)
+
+  @betting.next_round()
+  @hints[@betting.round - 1]
+}
+
+pub type Showdown {
+  pub readonly strike: Point,
+  pub readonly players: [Player; seats],
+  pub readonly losses: Losses,
+  pub readonly chips: [Chips; seats],  // This is what each lookout has once the pot is paid.
+}
+
+pub fn Flash.showdown(self) -> Showdown {
+  require @betting.is_over()
+  claim result.strike == @strike and result.players == @betting.players
+
+  // No chip is made or lost.
+  claim result.chips.sum() == @betting.players.sum(player => player.chips + player.stake)
+  claim every seat in 0..seats { is_paid_fairly(result, seat) }
+
+  players = @betting.players
+  var entries = [Entry { stake: 0, is_in: false, distance: 0 }; seats]
+  for seat, player in players {
+    invariant every done in 0..seat { entries[done] == entry(done, players[done], @strike) }
+
+    entries[seat] = entry(seat, player, @strike)
+  }
+
+  losses = pot.settle(entries)
+  var chips: [Chips; seats] = [0; seats]
+  for seat, player in players {
+    invariant every done in 0..seat {
+      chips[done] == players[done].chips + players[done].stake + pot.net_gain(losses, done)
+    }
+
+    chips[seat] = player.chips + player.stake + pot.net_gain(losses, seat)
+  }
+
+  Showdown { strike: @strike, players, losses, chips }
+}
+
+fn entry(seat: Seat, player: Player, strike: Point) -> Entry {
+  distance = valley.squared_steps(valley.hills[seat], strike)
+  Entry { stake: player.stake, is_in: player.is_in, distance }
+}
+
+// The rules of the pot, as a lookout would check them by counting their chips afterward.
+pub spec fn is_paid_fairly(showdown: Showdown, seat: Seat) -> Bool {
+  player = showdown.players[seat]
+  paid = showdown.chips[seat] - player.chips
+  matched = showdown.players.sum(other => min(other.stake, player.stake))
+  0 <= paid <= matched
+    and (every rival in 0..seats { showdown.losses[rival][seat] <= player.stake })
+    and (player.is_in or paid <= player.stake)
+    and (paid == matched or not is_sole_nearest(showdown, seat))
+}
+
+pub spec fn is_sole_nearest(showdown: Showdown, seat: Seat) -> Bool {
+  showdown.players[seat].is_in and every rival in 0..seats {
+    rival == seat
+      or not showdown.players[rival].is_in
+      or valley.squared_steps(valley.hills[seat], showdown.strike)
+        < valley.squared_steps(valley.hills[rival], showdown.strike)
+  }
+}

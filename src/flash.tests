@@ -1,0 +1,56 @@
+fn flash_at(strike: Point, chips: [Chips; seats]) -> Flash {
+  var weather = random.new(1)
+  Flash { strike, hints: hints.draw(strike, edit weather), betting: Betting(chips, 2, opener: 0) }
+}
+
+test "a short stack that was nearest wins the main pot, and the next nearest wins the rest" {
+  var flash = flash_at(Point { x: 22, y: 27 }, [10, 100, 100, 100, 190])
+  expect valley.everyone.map(seat => flash.view(seat).count) == [1, 5, 12, 10, 6]
+
+  for action in [Action.raise(8), :raise(20), :call, :drop, :call] { flash.act(action) }
+  for shown in 0..2 {
+    expect flash.view(0).hints.size == shown
+    hint = flash.next_round()
+    expect flash.view(0).hints.last() == hint
+    for _ in 0..3 { flash.act(:call) }
+  }
+
+  expect flash.showdown().chips == [42, 130, 70, 98, 160]
+}
+
+test "a bluff wins if the nearest lookout drops out" {
+  var flash = flash_at(valley.hills[2], [100; seats])
+  for action in [Action.raise(10), :drop, :drop, :drop, :drop] { flash.act(action) }
+  expect flash.showdown().chips == [108, 98, 98, 98, 98]
+}
+
+test "the valley's points are all the places where lightning can strike" {
+  expect valley.points.size == valley.width * valley.height
+  expect Set.of(valley.points).size == valley.points.size
+}
+
+test "any betting comes to an end, with the strike still on every ring" (
+  seed: u32,
+  opener: Seat,
+  sizes: [u8; seats],
+  actions: List<Action>,
+) {
+  var chips: [Chips; seats] = [0; seats]
+  for seat, size in sizes { chips[seat] = Int(size) % 101 }
+  var weather = random.new(seed), played = 0
+  var flash = Flash(Betting(chips, 2, opener), edit weather)
+  while not flash.betting.is_over() {
+    if flash.betting.turn() is none {
+      _ = flash.next_round()
+      continue
+    }
+
+    // Once the actions run out, everyone calls. A raise that's refused leaves the turn as it was.
+    flash.act(actions.get(played) else Action.call) catch _ {}
+    played += 1
+  }
+
+  showdown = flash.showdown()
+  expect showdown.chips.sum() == chips.sum()
+  expect valley.everyone.all(seat => flash.view(seat).ring().has(showdown.strike))
+}
