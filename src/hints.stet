@@ -33,6 +33,10 @@ fn answer(question: Question, landmark: Landmark, strike: Point) -> Bool {
 // Returns whether the hint would be true of a strike at this place.
 pub fn Hint.allows(self, place: Point) -> Bool { answer(@question, @landmark, place) == @answer }
 
+pub fn places_allowed(known: [Hint]) -> List<Point> {
+  valley.points.filter(place => known.all(hint => hint.allows(place)))
+}
+
 pub fn Hint.wording(self) -> Text {
   place = "the {@landmark.name}"
   match (@question, @answer) {

@@ -57,3 +57,10 @@ pub fn nearest(lookouts: [Seat], strike: Point) -> List<Seat> {
     lookouts.all(other => distance <= squared_steps(hills[other], strike))
   })
 }
+
+// The part of a pot among these lookouts that one of them would win.
+pub fn share(seat: Seat, lookouts: [Seat], strike: Point) -> F64 {
+  distance = squared_steps(hills[seat], strike)
+  if lookouts.any(other => squared_steps(hills[other], strike) < distance) { return 0.0 }
+  1.0 / F64(lookouts.count(other => squared_steps(hills[other], strike) == distance))
+}

@@ -1,0 +1,53 @@
+import ./betting { Action, Betting }
+import ./valley { Count }
+
+// Seat 0's view, when the betting has opened at seat 1.
+fn view_after(count: Count, actions: [Action]) -> View {
+  var betting = Betting([100; seats], ante: 2, opener: 1)
+  for action in actions { betting.act(action) }
+  View { seat: 0, count, hints: [], betting }
+}
+
+test "a strike overhead is a sure win and one across the valley a sure loss, whatever is bet" {
+  action = each(Action.call, :raise(98))
+  expect weigh(view_after(1, [action])).chance == 1.0
+  expect weigh(view_after(20, [action])).chance == 0.0
+}
+
+test "before any bets, the chance is the share of the ring where the lookout is nearest" {
+  view = view_after(each(4, 8, 12), [])
+  ring = view.ring()
+  var won = 0.0
+  for place in ring {
+    winners = valley.nearest(valley.everyone, place)
+    if winners.has(0) { won += 1.0 / F64(winners.size) }
+  }
+
+  expect 0.0 < won < F64(ring.size)
+  expect weigh(view).chance == won / F64(ring.size)
+}
+
+test "a rival's bet lowers the chance, and checks raise it" {
+  unread = weigh(view_after(9, [])).chance
+  expect weigh(view_after(9, [:raise(10)])).chance < unread
+  expect weigh(view_after(9, [:call, :call, :call, :call])).chance > unread
+}
+
+test "a hint that points toward the lookout's hill helps, and one that points away hurts" {
+  plain = view_after(9, [])
+  south = View { ..plain, hints: [Hint { question: :north_of, landmark: :ford, answer: false }] }
+  north = View { ..plain, hints: [Hint { question: :north_of, landmark: :ford, answer: true }] }
+  expect weigh(south).chance > 2.0 * weigh(plain).chance
+  expect weigh(south).appearance > 2.0 * weigh(plain).appearance
+  expect weigh(north).chance == 0.0
+}
+
+test "the longest war of raises still leaves a chance that makes sense" {
+  var betting = Betting([250, 250, 0, 0, 0], ante: 2, opener: 0)
+  while betting.turn() is some(seat) and betting.raise_limits(seat) is some((least, _)) {
+    betting.act(:raise(least))
+  }
+
+  expect betting.moves.size == 124
+  expect 0.0 < weigh(View { seat: 0, count: 9, hints: [], betting }).chance < 1.0
+}
