@@ -12,6 +12,8 @@ pub type Flash { strike: Point, hints: [Hint; hints_per_flash], pub readonly bet
   // Nothing that happens in the betting moves the strike or changes a hint.
   claim every method { @strike == old @strike and @hints == old @hints }
 
+pub spec fn Flash.has_same_strike(self, other: Flash) -> Bool { @strike == other.strike }
+
 pub fn Flash.new(take betting: Betting, edit weather: Rng) -> Flash {
   claim identical(result.betting, old betting)
 

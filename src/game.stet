@@ -1,0 +1,60 @@
+// A storm: one flash after another, with each lookout's chips carried between them.
+import random { Rng }
+import ./betting { Action, Betting }
+import ./flash { Flash }
+import ./hints { Hint }
+import ./pot { Chips, all_chips, starting_chips }
+import ./valley { Seat, seats }
+
+pub type FlashNumber = Int where it >= 1
+
+pub type Game {
+  pub readonly flash: Flash,
+  pub readonly number: FlashNumber = 1,
+  pub readonly length: FlashNumber,
+  weather: Rng,  // Only strikes and hints come from this, so no choice of a lookout's affects them.
+}
+  // Every chip is always in someone's hand or in the pot.
+  claim @flash.betting.players.sum(player => player.chips + player.stake) == all_chips
+  // The strike only changes when the betting on it is over.
+  claim every method {
+    @flash.has_same_strike(old @flash) or (old @flash).betting.is_over()
+  }
+
+pub fn Game.new(length: FlashNumber, take weather: Rng) -> Game {
+  flash = deal(1, [starting_chips; seats], edit weather)
+  Game { flash, length, weather }
+}
+
+fn deal(number: FlashNumber, chips: [Chips; seats], edit weather: Rng) -> Flash {
+  Flash(Betting(chips, ante(number), opener: number % seats), edit weather)
+}
+
+// The ante goes up each time that everyone has opened once, until it would put anyone all in.
+fn ante(number: FlashNumber) -> Chips { min(2 * number.ceil_div(seats), all_chips) }
+
+pub fn Game.act(edit self, action: Action) { @flash.act(action) }
+
+pub fn Game.next_round(edit self) -> Hint { @flash.next_round() }
+
+pub fn Game.next_flash(edit self) {
+  require @flash.betting.is_over() and @number < @length
+  claim every seat, player in @flash.betting.players {
+    player.chips + player.stake == (old @flash).showdown().chips[seat]
+  }
+
+  @number += 1
+  @flash = deal(@number, @flash.showdown().chips, edit @weather)
+}
+
+pub type Ending = broke | took_everything | storm_passed
+
+// Returns why this showdown is a lookout's last, or none if they can play on.
+pub fn Game.ending(self, seat: Seat) -> Ending? {
+  require @flash.betting.is_over()
+
+  chips = @flash.showdown().chips[seat]
+  if chips == 0 { return :broke }
+  if chips == all_chips { return :took_everything }
+  if @number == @length { :storm_passed } else { none }
+}
