@@ -1,0 +1,63 @@
+import random
+import ./betting { Betting }
+import ./flash { Flash }
+import ./hints { Hint }
+
+test "the ring is cut by the hints, and leaves out a rival who dropped" {
+  var betting = Betting([100; 5], ante: 2, opener: 3)
+  betting.act(:drop)
+  hint = Hint { question: :raining_at, landmark: :mill, answer: false }
+  expect ring(View { seat: 0, count: 8, hints: [hint], betting }) == """
+    +-------------------- north ---------------------+
+    |       ................                         |  Your ring: 8 seconds
+    |    ......................                      |
+    |   ........................                     |          count  nearest
+    | ...............C............                   |  # You       8      41%
+    | ............................                   |  a Ada    7-14       7%
+    |..........................I...                  |  c Cal    9-20       0%
+    |..............................                  |  r Rosa   2-13      53%
+    |...............1..............rrr               |
+    |.............................. rrrr             |  Capitals are the hills.
+    | ..................A........R     rrr           |  Each mark on the ring shows
+    | ............................      rrr          |  who'd be nearest there.
+    |   ........................         rrr         |
+    |    ......................           rr         |  1 the mill
+    |       ................ Y            rr         |  . ruled out by a hint
+    |          aa.......                  #r         |
+    |          ##                         ##         |
+    |           ##                       ##          |
+    |            ##                     ##           |
+    +--|- 2 km --|-----------------------------------+
+    """
+}
+
+test "the showdown's thunder reaches the winner's hill" {
+  var weather = random.new(3)
+  var flash = Flash(Betting([100; 5], ante: 2, opener: 0), edit weather)
+  for _ in 0..4 { flash.act(:drop) }
+  expect strike(flash.showdown()) == """
+    +-------------------- north ---------------------+
+    |                                                |  * the strike
+    |                                                |
+    |                                                |  ~ its thunder, on reaching
+    |                C                               |    the nearest who stayed in:
+    |                                                |    Rosa
+    |                          I                     |
+    |                                                |
+    |                                                |
+    |                              ~~~~~~~           |
+    |                   A        R~       ~~         |
+    |                           ~           ~        |
+    |                           ~     *     ~        |
+    |                           ~           ~        |
+    |                        Y  ~~         ~~        |
+    |                             ~~~~~~~~~          |
+    |                                                |
+    |                                                |
+    |                                                |
+    +--|- 2 km --|-----------------------------------+
+    """
+}
+
+expect [0.0, 0.004, 0.5, 0.996, 1.0].map(share => percent(share)).join(" ")
+  == "0% <1% 50% >99% 100%"
