@@ -1,0 +1,52 @@
+// What the player can type on their turn.
+import ./betting { Action, Betting, Refusal }
+import ./valley { Seat }
+
+pub type Command = act(Action) | map | help | quit
+
+pub table Mistake | message: Str {
+  unknown         | "I don't know that one. Type help for the rules."
+  no_amount       | "Say how many of your chips, as in: bet 10"
+  bet_to_answer   | "You can't check, as there's a bet to answer."
+}
+
+pub fn parse(line: Str, betting: Betting, seat: Seat) -> Command {
+  owed = betting.owed(seat)
+  lowered = line.lower_ascii()
+  match lowered.words().list() {
+    // Someone who means to stay in for free mustn't be charged for a call.
+    ["check" | "k"] => if owed == 0 { :act(:call) } else { fail Mistake.bet_to_answer }
+    ["call" | "c"] => :act(:call)
+    ["bet" | "b" | "raise" | "r"] => fail Mistake.no_amount
+    ["bet" | "b" | "raise" | "r", amount] | ["raise", "by", amount] =>
+      :act(:raise(amount.to_int() else fail Mistake.no_amount))
+    ["all"] | ["all", "in"] =>
+      :act(if betting.raise_limits(seat) is some((_, most)) { :raise(most) } else { :call })
+    ["drop" | "d" | "fold" | "f"] | ["drop", "out"] => :act(:drop)
+    ["map" | "m"] => :map
+    ["help" | "h" | "?"] => :help
+    ["quit" | "q"] => :quit
+    else => fail Mistake.unknown
+  }
+}
+
+pub fn prompt(betting: Betting, seat: Seat) -> Text {
+  owed = betting.owed(seat)
+  var choices: List<Text> = [if owed == 0 { "check" } else { "call" }]
+  if betting.raise_limits(seat) is some((least, most)) {
+    amounts = if least == most { "{most}" } else { "{least}-{most}" }
+    choices.push("{if owed == 0 { "bet" } else { "raise" }} {amounts}")
+  }
+
+  price = if owed == 0 { "" } else { ", {owed} to call" }
+  "Pot {betting.pot()}, you have {betting.players[seat].chips}{price}. "
+    + "Your move: {choices.join(", ")} or drop?"
+}
+
+pub fn explain(refusal: Refusal) -> Text {
+  match refusal {
+    :cannot_raise => "You can't raise now, only call or drop."
+    :too_small(least) => "That's too little: the least is {least}."
+    :too_large(most) => "That's more than you have: the most is {most}."
+  }
+}

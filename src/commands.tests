@@ -1,0 +1,40 @@
+// It's seat 0's turn once seat 4 has made this move.
+fn facing(action: Action) -> Betting {
+  var betting = Betting([100; 5], ante: 2, opener: 4)
+  betting.act(action)
+  betting
+}
+
+test "commands can be short, spaced out or in capitals" {
+  betting = facing(:raise(10))
+  expect parse(each("call", "c", "  CALL "), betting, 0) == :act(:call)
+  expect parse(each("raise 12", "raise by 12", "r  12", "Bet 12"), betting, 0) == :act(:raise(12))
+  expect parse(each("drop", "drop out", "d", "fold"), betting, 0) == :act(:drop)
+  expect parse(each("map", "m"), betting, 0) == :map
+  expect parse(each("help", "?"), betting, 0) == :help
+  expect parse(each("quit", "q"), betting, 0) == :quit
+}
+
+test "a check never costs chips" {
+  expect parse("check", facing(:call), 0) == :act(:call)
+  expect parse("check", facing(:raise(10)), 0) fails :bet_to_answer
+}
+
+test "all in raises by what's left after the call, or else just calls" {
+  expect parse("all in", facing(:raise(10)), 0) == :act(:raise(88))
+  expect parse("all in", facing(:raise(98)), 0) == :act(:call)
+}
+
+test "anything else is a mistake" {
+  betting = facing(:call)
+  expect parse(each("", "é", "bet 1 2", "call 5"), betting, 0) fails :unknown
+  expect parse(each("bet", "bet 2.5", "bet 99999999999999999999"), betting, 0) fails :no_amount
+}
+
+test "the prompt offers just what's allowed" {
+  expect prompt(facing(:call), 0) == "Pot 10, you have 98. Your move: check, bet 2-98 or drop?"
+  expect prompt(facing(:raise(60)), 0)
+    == "Pot 70, you have 98, 60 to call. Your move: call, raise 38 or drop?"
+  expect prompt(facing(:raise(98)), 0)
+    == "Pot 108, you have 98, 98 to call. Your move: call or drop?"
+}
