@@ -80,7 +80,7 @@ pub fn Betting.raise_limits(self, seat: Seat) -> (Int, Int)? {
   if most > 0 and @can_be_answered(seat) { (min(@last_raise, most), most) } else { none }
 }
 
-fn Betting.must_act(self, seat: Seat) -> Bool {
+pub fn Betting.must_act(self, seat: Seat) -> Bool {
   player = @players[seat]
   player.can_bet() and (@owed(seat) > 0 or (not player.has_acted and @can_be_answered(seat)))
 }

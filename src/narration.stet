@@ -5,7 +5,7 @@ import ./cast { names, you }
 import ./chart
 import ./flash { Showdown }
 import ./pot { Chips }
-import ./valley { Seat, seats }
+import ./valley { Count, Seat, seats }
 
 // As in "You call" and "Ada calls".
 fn does(seat: Seat, verb: Str) -> Text {
@@ -15,6 +15,17 @@ fn does(seat: Seat, verb: Str) -> Text {
 pub fn chips_in_hand(betting: Betting) -> Text {
   held = valley.everyone.map(seat => "{names[seat]} {betting.players[seat].chips}")
   "Pot {betting.pot()}. Chips: {held.join(", ")}."
+}
+
+pub fn thunder(count: Count) -> Text {
+  sound = match count {
+    0..=3 => "a CRACK that shakes the hill!"
+    4..=9 => "a heavy boom."
+    10..=15 => "a long roll of thunder."
+    else => "a far-off grumble."
+  }
+
+  "Lightning! You count {count.with_noun("second", "seconds")}, and then comes {sound}"
 }
 
 pub fn last_move(betting: Betting) -> Text {

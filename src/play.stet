@@ -1,0 +1,144 @@
+// The conversation with the player, in whole lines.
+import io
+import random { Rng }
+import system
+import ./betting { Refusal }
+import ./cast { you }
+import ./chart
+import ./commands
+import ./flash { Flash }
+import ./game { Ending, FlashNumber, Game }
+import ./narration
+import ./rivals { Rival }
+
+const rules = """
+  Five lookouts see one flash, and each secretly counts the seconds to its
+  thunder. Your count puts the strike on a ring around your hill, and where it
+  was on that ring decides what everyone else counted. Bet on having been nearest.
+
+  There are three rounds of betting, with a true hint before the second and third.
+  The nearest who stays in wins, but takes no more from a rival than they staked.
+  Ada is steady, Cal is brazen, Ivo is wary, and Rosa hates to drop out.
+
+    check, call      stay in, for free or by matching the bet
+    bet N, raise N   put in N chips more than a call
+    all in           put in all that you have
+    drop             give up this flash, and your stake
+    map, help, quit
+  """
+
+// The rivals' whims are kept apart from the weather, so that they say nothing of the strike.
+type Session { game: Game, whims: Rng, has_quit: Bool = false }
+
+pub fn run(length: FlashNumber, seed: u64) {
+  var session = Session {
+    game: Game(length, random.stream(seed, 0)),
+    whims: random.stream(seed, 1),
+  }
+
+  Console.print("CLOSEST TO THE LIGHTNING\n\n{rules}")
+  session.play_flash()
+  while session.game.ending(you) is none and not session.has_quit and wants_another() {
+    session.game.next_flash()
+    session.play_flash()
+  }
+
+  Console.print("\n{farewell(session.game.ending(you))}")
+  Console.print(narration.standings(session.game.flash.showdown().chips))
+  Console.print("To play this storm again, use --seed {seed}.")
+}
+
+table farewell(ending: Ending?) -> Str {
+  none                   => "You head down the hill, and leave the storm to the others."
+  some(:broke)           => "You're out of chips, and it's a long, wet walk home."
+  some(:took_everything) => "Every chip in the valley is yours!"
+  some(:storm_passed)    => "The storm has passed."
+}
+
+fn Session.play_flash(edit self) {
+  // A rival is only ever asked to decide from the view that the flash gave for their own seat.
+  claim before Rival.decide(rival, view, _) {
+    last Flash.view returned view and cast.rival_at(view.seat) == rival
+  }
+
+  Console.print("\n=== Flash {@game.number} of {@game.length}, ante {@game.flash.betting.ante} ===")
+  Console.print(narration.chips_in_hand(@game.flash.betting))
+  Console.print(narration.thunder(@game.flash.view(you).count))
+  @show_ring()
+  while not @game.flash.betting.is_over() {
+    seat = @game.flash.betting.turn() else {
+      @open_round()
+      continue
+    }
+
+    if cast.rival_at(seat) is some(rival) {
+      action = rival.decide(@game.flash.view(seat), edit @whims)
+      @game.act(action) catch _ { panic("a rival broke the rules of betting") }
+    } else {
+      @take_your_turn()
+    }
+
+    Console.print(narration.last_move(@game.flash.betting))
+  }
+
+  Console.print("\n--- Showdown ---\n{narration.showdown(@game.flash.showdown())}")
+}
+
+fn Session.show_ring(self) { Console.print(chart.ring(@game.flash.view(you))) }
+
+fn Session.open_round(edit self) {
+  hint = @game.next_round()
+  betting = @game.flash.betting
+  Console.print("\nHint {betting.round}: {hint.wording()}")
+  if betting.must_act(you) { @show_ring() }
+}
+
+fn Session.take_your_turn(edit self) {
+  loop {
+    line = ask(commands.prompt(@game.flash.betting, you))
+    has_moved = @obey(line) catch problem {
+      Console.print(match problem {
+        commands.Mistake(mistake) => mistake.message
+        Refusal(refusal) => commands.explain(refusal)
+      })
+
+      false
+    }
+
+    if has_moved { return }
+  }
+}
+
+// Returns whether the line ended the player's turn.
+fn Session.obey(edit self, line: Str) -> Bool {
+  command = commands.parse(line, @game.flash.betting, you)
+  match command {
+    :act(action) => @game.act(action)
+    // The others finish the flash, so that the pot is still paid.
+    :quit => {
+      @game.act(:drop)
+      @has_quit = true
+    }
+    :map => @show_ring()
+    :help => Console.print(rules)
+  }
+
+  command is :act(_) | :quit
+}
+
+fn wants_another() -> Bool {
+  loop {
+    match ask("\nPress Enter for the next flash, or type quit.").trim().lower_ascii() {
+      "quit" | "q" => return false
+      "help" | "h" | "?" => Console.print(rules)
+      else => return true
+    }
+  }
+}
+
+// The end of the input counts as quitting.
+fn ask(question: Str) -> Text {
+  Console.print(question)
+  line = io.read_stdin_line(system.no_limit) else return "quit"
+  line.utf8_lossy()
+}
