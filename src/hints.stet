@@ -50,13 +50,32 @@ pub fn Hint.wording(self) -> Text {
   }
 }
 
-// A flash's hints ask different questions about different landmarks.
 pub fn draw(strike: Point, edit weather: Rng) -> [Hint; hints_per_flash] {
   claim every hint in result { hint.allows(strike) }
 
-  questions = weather.sample(Question.all, hints_per_flash)
-  landmarks = weather.sample(Landmark.all, hints_per_flash)
-  [ask(questions[0], landmarks[0], strike), ask(questions[1], landmarks[1], strike)]
+  first = draw_next([], strike, edit weather)
+  [first, draw_next([first], strike, edit weather)]
+}
+
+fn draw_next(known: [Hint], strike: Point, edit weather: Rng) -> Hint {
+  (question, landmark) = weather.choice(open_questions(known)) else panic("nothing is left to ask")
+  ask(question, landmark, strike)
+}
+
+// A hint should be news. So it asks a new question about a new landmark, and either answer would
+// rule out at least a fifth of the places that are left.
+fn open_questions(known: [Hint]) -> List<(Question, Landmark)> {
+  places = places_allowed(known)
+  var open = List<(Question, Landmark)>()
+  for question in Question.all {
+    for landmark in Landmark.all {
+      if known.any(hint => hint.question == question or hint.landmark == landmark) { continue }
+      yes = places.count(place => answer(question, landmark, place))
+      if 5 * min(yes, places.size - yes) >= places.size { open.push((question, landmark)) }
+    }
+  }
+
+  open
 }
 
 fn ask(question: Question, landmark: Landmark, strike: Point) -> Hint {

@@ -23,7 +23,23 @@ test "a hint allows just the places on its side" {
 
 test "the choice of questions says nothing about the strike" (seed: u32, a: Point, b: Point) {
   var first = random.new(seed), second = random.new(seed)
-  asked = draw(a, edit first).map(hint => (hint.question, hint.landmark))
-  expect asked == draw(b, edit second).map(hint => (hint.question, hint.landmark))
-  expect asked[0].0 != asked[1].0 and asked[0].1 != asked[1].1
+  (of_a, of_b) = (draw(a, edit first), draw(b, edit second))
+  expect of_a[0] == ask(of_b[0].question, of_b[0].landmark, a)
+  if of_a[0] == of_b[0] { expect of_a[1] == ask(of_b[1].question, of_b[1].landmark, a) }
+  expect of_a[0].question != of_a[1].question and of_a[0].landmark != of_a[1].landmark
+}
+
+test "whatever the first hint was, there's something left to ask" {
+  first = Hint {
+    question: each(Question.all),
+    landmark: each(Landmark.all),
+    answer: each(true, false),
+  }
+
+  expect not open_questions([first]).is_empty()
+}
+
+test "a question isn't asked if the first hint has answered it" {
+  first = Hint { question: :raining_at, landmark: :quarry, answer: true }
+  expect not open_questions([first]).has((:west_of, :mill))
 }
