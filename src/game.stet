@@ -38,7 +38,7 @@ pub fn Game.act(edit self, action: Action) { @flash.act(action) }
 pub fn Game.next_round(edit self) -> Hint { @flash.next_round() }
 
 pub fn Game.next_flash(edit self) {
-  require @flash.betting.is_over() and @number < @length
+  proved require @flash.betting.is_over() and @number < @length
   claim every seat, player in @flash.betting.players {
     player.chips + player.stake == (old @flash).showdown().chips[seat]
   }
@@ -56,5 +56,5 @@ pub fn Game.ending(self, seat: Seat) -> Ending? {
   chips = @flash.showdown().chips[seat]
   if chips == 0 { return :broke }
   if chips == all_chips { return :took_everything }
-  if @number == @length { :storm_passed } else { none }
+  if @number >= @length { :storm_passed } else { none }
 }

@@ -7,10 +7,10 @@ import ./view { View }
 // `bluffing` is how often they bluff when everything favors it, and `caution` is how many times the
 // break-even chance they need before they call. `sizing` is their usual bet, as a part of the pot.
 pub table Rival | bluffing: F64 | caution: F64 | sizing: F64 {
-  ada           | 0.3           | 1.15         | 0.7
-  cal           | 0.6           | 1.1          | 0.9
-  ivo           | 0.1           | 1.35         | 0.6
-  rosa          | 0.25          | 0.85         | 0.5
+  ada           | 0.3           | 1.0          | 0.7
+  cal           | 0.6           | 0.9          | 0.9
+  ivo           | 0.1           | 1.2          | 0.6
+  rosa          | 0.25          | 0.6          | 0.5
 }
 
 pub fn Rival.decide(self, view: View, edit whims: Rng) -> Action uses nothing {
