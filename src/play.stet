@@ -10,6 +10,7 @@ import ./flash { Flash }
 import ./game { Ending, FlashNumber, Game }
 import ./narration
 import ./rivals { Rival }
+import ./valley
 
 const rules = """
   Five lookouts see one flash, and each secretly counts the seconds to its
@@ -27,13 +28,14 @@ const rules = """
     map, help, quit
   """
 
-// The rivals' whims are kept apart from the weather, so that they say nothing of the strike.
-type Session { game: Game, whims: Rng, has_quit: Bool = false }
+// Each seat has its own whims, apart from the weather. If they were shared, one rival's would
+// depend on how many another had drawn, and so on that one's count.
+type Session { game: Game, whims: List<Rng>, has_quit: Bool = false }
 
 pub fn run(length: FlashNumber, seed: u64) {
   var session = Session {
     game: Game(length, random.stream(seed, 0)),
-    whims: random.stream(seed, 1),
+    whims: valley.everyone.map(seat => random.stream(seed, 1 + seat)),
   }
 
   Console.print("CLOSEST TO THE LIGHTNING\n\n{rules}")
@@ -72,7 +74,7 @@ fn Session.play_flash(edit self) {
     }
 
     if cast.rival_at(seat) is some(rival) {
-      action = rival.decide(@game.flash.view(seat), edit @whims)
+      action = rival.decide(@game.flash.view(seat), edit @whims[seat])
       @game.act(action) catch _ { panic("a rival broke the rules of betting") }
     } else {
       @take_your_turn()
