@@ -26,6 +26,9 @@ pub fn Flash.view(self, seat: Seat) -> View {
   claim result.seat == seat and result.count == valley.count(seat, @strike)
   claim result.allows(@strike)
 
+  // No hint comes out before its round.
+  claim result.hints.size == @betting.round
+
   View { seat, count: valley.count(seat, @strike), hints: @public_hints(), betting: @betting }
 }
 
@@ -60,6 +63,8 @@ pub type Showdown {
 pub fn Flash.showdown(self) -> Showdown {
   require @betting.is_over()
   claim result.strike == @strike and result.players == @betting.players
+
+  claim betting.is_level(result.players)
 
   // No chip is made or lost.
   claim result.chips.sum() == @betting.players.sum(player => player.chips + player.stake)

@@ -25,6 +25,16 @@ test "a storm has a showdown for each flash, and its seed repeats it" with scena
   })
 }
 
+test "the count that you're told is the one that the showdown gives you" with scenarios {
+  with_game(() => {
+    lines = transcript("--seed 7", "drop\n\n".repeat(15)).lines()
+    told = lines.filter(line => line.starts_with("Lightning!"))
+    shown = lines.filter(line => line.starts_with("You  "))
+    expect told.size == 15 and shown.size == 15
+    for at, line in told { expect line.words().get(3) == shown[at].words().get(1) }
+  })
+}
+
 test "the game waits at a whole line, and keeps the strike hidden till then" with scenarios {
   with_game(() => {
     process = start_command("--seed 7")

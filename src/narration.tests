@@ -46,6 +46,19 @@ test "a showdown points out a bluff that worked" {
     .ends_with("\nYou win 2: 2 from Rosa.\nRosa heard it first, but dropped out!")
 }
 
+test "two lookouts at the same distance get their stakes back" {
+  var weather = random.new(1)
+  loop {
+    var flash = Flash(Betting([2, 0, 0, 0, 2], ante: 2, opener: 0), edit weather)
+    while not flash.betting.is_over() { _ = flash.next_round() }
+    end = flash.showdown()
+    is_tie = valley.meters(0, end.strike) == valley.meters(4, end.strike)
+    expect showdown(end).ends_with("A dead heat: every stake goes back.") == is_tie
+    expect (end.chips == [2, 0, 0, 0, 2]) == is_tie
+    if is_tie { return }
+  }
+}
+
 test "equal chips share a place in the standings" {
   expect standings([100, 0, 250, 100, 50]) == """
     1.  Cal   250  +150
