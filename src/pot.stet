@@ -43,6 +43,7 @@ pub fn settle(entries: [Entry; seats]) -> Losses {
   var losses: Losses = [[0; seats]; seats]
   var totals = [0; seats]
   for chip in 0..all_chips {
+    // So far, the pot has been paid as if no stake were larger than `chip`.
     invariant every seat in 0..seats { is_fair(entries, seat, losses[seat], chip) }
 
     for rival in 0..seats {
