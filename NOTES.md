@@ -15,3 +15,22 @@
 5. The computer lookouts bet without knowing anyone else's count, or where the strike was.
 6. A hint never lies, and my ring always has the real strike on it.
 7. Nobody gets to the showdown without matching the highest stake or going all in.
+
+## Other rules
+- The valley is 9.6 km by 7.2 km, and lightning is equally likely at each point of a 200 m grid.
+  Sound goes 343 m a second, and a count is rounded to the nearest second.
+- The ante starts at 2, and goes up by 2 every five flashes. A lookout with less is all in, and one
+  with nothing sits out for the rest of the storm.
+- The same lookout opens all three rounds of a flash. Ada opens the first, and it goes on clockwise.
+- A bet is at least the ante, and a raise at least the round's largest so far, unless it's all in.
+  Even a short all-in raise lets the others raise again. Nobody can raise if every rival is all in.
+- Chips that nobody matched go back. In a split pot, an odd chip goes to whoever has won least from
+  that flash, and then to the first seat clockwise, starting with the player's.
+- Each hint has a new question and a new landmark, and rules out at least a fifth of the places that
+  the hints so far had left. It may still miss your ring.
+- Every showdown shows the count of everyone who was dealt in, even if all but one dropped out.
+- `check` is refused when there's a bet to answer, and `call` with nothing owed is a check. `fold`
+  means `drop`, and `k`, `c`, `b`, `r`, `d`, `m`, `h` and `q` are short for the commands.
+- The game ends after the last flash, or when the player has no chips or all of them.
+- Quitting in mid-flash drops out, and the others finish it. The end of the input counts as quitting.
+- A seed fixes the strikes and hints, however anyone bets. It's only printed once the game is over.
