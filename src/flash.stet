@@ -1,5 +1,7 @@
 // One hand of the game. This module alone holds the strike. Until the betting is over, all that it
 // gives out is each lookout's View.
+part proofs/flash
+
 import random { Rng }
 import ./betting { Action, Betting, Player }
 import ./hints { Hint, hints_per_flash }
@@ -69,6 +71,7 @@ pub fn Flash.showdown(self) -> Showdown {
   // No chip is made or lost.
   claim result.chips.sum() == @betting.players.sum(player => player.chips + player.stake)
   claim every seat in 0..seats { is_paid_fairly(result, seat) }
+  claim every seat in 0..seats { is_paid_their_side_pot(result, seat) }
 
   players = @betting.players
   var entries = [Entry { stake: 0, is_in: false, distance: 0 }; seats]
@@ -88,7 +91,14 @@ pub fn Flash.showdown(self) -> Showdown {
     chips[seat] = player.chips + player.stake + pot.net_gain(losses, seat)
   }
 
-  Showdown { strike: @strike, players, losses, chips }
+  showdown = Showdown { strike: @strike, players, losses, chips }
+  prove every seat in 0..seats {
+    is_paid_fairly(showdown, seat) and is_paid_their_side_pot(showdown, seat)
+  } by {
+    follows_from_entries(showdown, entries, seat)
+  }
+
+  showdown
 }
 
 fn entry(seat: Seat, player: Player, strike: Point) -> Entry {
@@ -111,7 +121,41 @@ pub spec fn is_sole_nearest(showdown: Showdown, seat: Seat) -> Bool {
   showdown.players[seat].is_in and every rival in 0..seats {
     rival == seat
       or not showdown.players[rival].is_in
-      or valley.squared_steps(valley.hills[seat], showdown.strike)
-        < valley.squared_steps(valley.hills[rival], showdown.strike)
+      or squared_distance(showdown, seat) < squared_distance(showdown, rival)
   }
+}
+
+// A lookout who's in wins the part of every stake that they matched and no nearer lookout did. They
+// get no more than that, and only get less if there's a tie to share it with.
+pub spec fn is_paid_their_side_pot(showdown: Showdown, seat: Seat) -> Bool {
+  opaque
+  player = showdown.players[seat]
+  paid = showdown.chips[seat] - player.chips
+  taken = nearer_stake(showdown, seat)
+  side_pot = showdown.players.sum(other => max(min(other.stake, player.stake) - taken, 0))
+  not player.is_in or paid == side_pot or (paid < side_pot and is_tied(showdown, seat))
+}
+
+// The largest stake of a nearer lookout who stayed in, or 0 if there's none.
+pub spec fn nearer_stake(showdown: Showdown, seat: Seat) -> Int {
+  var largest = 0
+  for rival, player in showdown.players {
+    if player.is_in and squared_distance(showdown, rival) < squared_distance(showdown, seat) {
+      largest = max(largest, player.stake)
+    }
+  }
+
+  largest
+}
+
+pub spec fn is_tied(showdown: Showdown, seat: Seat) -> Bool {
+  any rival, player in showdown.players {
+    rival != seat
+      and player.is_in
+      and squared_distance(showdown, rival) == squared_distance(showdown, seat)
+  }
+}
+
+pub spec fn squared_distance(showdown: Showdown, seat: Seat) -> Int {
+  valley.squared_steps(valley.hills[seat], showdown.strike)
 }

@@ -1,5 +1,7 @@
 // Pays the pot. It's worked out rival by rival, so side pots need no rules of their own: the nth
 // chip of anyone's stake can only be won by a lookout who also staked n chips.
+part proofs/pot
+
 import ./valley { Seat, seats }
 
 pub const starting_chips = 100
@@ -22,6 +24,29 @@ pub spec fn wins_outright(entries: [Entry; seats], seat: Seat) -> Bool {
   every other in 0..seats { other == seat or beats(entries[seat], entries[other]) }
 }
 
+pub spec fn ties(a: Entry, b: Entry) -> Bool { a.is_in and b.is_in and a.distance == b.distance }
+
+// The largest stake of anyone who beat this lookout, or 0 if nobody did.
+pub spec fn stake_against(entries: [Entry; seats], seat: Seat) -> Int {
+  var largest = 0
+  for other in entries {
+    if beats(other, entries[seat]) { largest = max(largest, other.stake) }
+  }
+
+  largest
+}
+
+// A lookout's side pot is the part of each stake that they matched, and nobody who beat them did.
+// This is how much of a stake of this size is in it.
+pub spec fn side_pot(entries: [Entry; seats], seat: Seat, stake: Int) -> Int {
+  max(min(entries[seat].stake, stake) - stake_against(entries, seat), 0)
+}
+
+// What a lookout won together with those who tie with them.
+pub spec fn won_with_ties(entries: [Entry; seats], seat: Seat, won: [Chips; seats]) -> Int {
+  valley.everyone.sum(other => if ties(entries[other], entries[seat]) { won[other] } else { 0 })
+}
+
 // What must hold of the chips that each lookout won from the first `paid` chips of a rival's stake.
 pub spec fn is_fair(entries: [Entry; seats], rival: Seat, won: [Chips; seats], paid: Int) -> Bool {
   at_stake = min(entries[rival].stake, paid)
@@ -37,25 +62,70 @@ pub spec fn is_fair(entries: [Entry; seats], rival: Seat, won: [Chips; seats], p
   }
 }
 
+// Who gets the first `paid` chips of a rival's stake, whatever the sizes of the stakes.
+pub spec fn fills_side_pots(
+  entries: [Entry; seats],
+  rival: Seat,
+  won: [Chips; seats],
+  paid: Int,
+) -> Bool {
+  opaque
+  at_stake = min(entries[rival].stake, paid)
+
+  // The rival loses every chip that's matched by someone who beat them, and keeps the rest.
+  won.sum() == min(at_stake, stake_against(entries, rival)) and every seat in 0..seats {
+    owed = side_pot(entries, seat, at_stake)
+
+    // A lookout wins nothing outside their side pot, and shares that only with those who tie.
+    won[seat] <= owed
+      and (won_with_ties(entries, seat, won) >= owed or not beats(entries[seat], entries[rival]))
+  }
+}
+
+pub spec fn has_tie(entries: [Entry; seats], seat: Seat) -> Bool {
+  any other in 0..seats { other != seat and ties(entries[other], entries[seat]) }
+}
+
+// A lookout who's in is paid their side pot, and only gets less if there's a tie to share it with.
+pub spec fn gets_side_pot(entries: [Entry; seats], losses: Losses, seat: Seat) -> Bool {
+  opaque
+  paid = entries[seat].stake + net_gain(losses, seat)
+  owed = entries.sum(other => side_pot(entries, seat, other.stake))
+  not entries[seat].is_in or paid == owed or (paid < owed and has_tie(entries, seat))
+}
+
 pub fn settle(entries: [Entry; seats]) -> Losses {
   claim every rival in 0..seats { is_fair(entries, rival, result[rival], all_chips) }
+  claim every rival in 0..seats { fills_side_pots(entries, rival, result[rival], all_chips) }
+  claim every seat in 0..seats { gets_side_pot(entries, result, seat) }
 
   var losses: Losses = [[0; seats]; seats]
   var totals = [0; seats]
   for chip in 0..all_chips {
     // So far, the pot has been paid as if no stake were larger than `chip`.
     invariant every seat in 0..seats { is_fair(entries, seat, losses[seat], chip) }
+    invariant every seat in 0..seats { fills_side_pots(entries, seat, losses[seat], chip) }
 
     for rival in 0..seats {
       invariant every seat in 0..seats {
         is_fair(entries, seat, losses[seat], if seat < rival { chip + 1 } else { chip })
       }
 
+      invariant every seat in 0..seats {
+        fills_side_pots(entries, seat, losses[seat], if seat < rival { chip + 1 } else { chip })
+      }
+
       if chip < entries[rival].stake and taker(entries, rival, chip, totals) is some(winner) {
+        spec before = losses[rival]
         losses[rival][winner] += 1
+        proof one_more_chip(entries, rival, chip, winner, before, losses[rival])
         totals[winner] += 1
       }
     }
+  }
+
+  prove every seat in 0..seats { gets_side_pot(entries, losses, seat) } by {
+    adds_up_to_side_pot(entries, losses, seat)
   }
 
   losses
@@ -63,7 +133,7 @@ pub fn settle(entries: [Entry; seats]) -> Losses {
 
 // Returns who wins one chip of a rival's stake, or none if the rival keeps it. Of lookouts who tie,
 // it goes to the one who has won least so far, which splits a pot evenly.
-fn taker(entries: [Entry; seats], rival: Seat, chip: Int, totals: [Int; seats]) -> Seat? {
+fn taker(entries: [Entry; seats], rival: Seat, chip: Chips, totals: [Int; seats]) -> Seat? {
   claim if result is some(winner) {
     chip < entries[winner].stake and beats(entries[winner], entries[rival])
   }
@@ -73,6 +143,9 @@ fn taker(entries: [Entry; seats], rival: Seat, chip: Int, totals: [Int; seats]) 
       result == seat
     }
   }
+
+  claim (result is not none) == (chip < stake_against(entries, rival))
+  claim if result is some(winner) { stake_against(entries, winner) <= chip }
 
   var best: Seat? = none
   for seat, entry in entries {
