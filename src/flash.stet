@@ -72,6 +72,9 @@ pub fn Flash.showdown(self) -> Showdown {
   claim result.chips.sum() == @betting.players.sum(player => player.chips + player.stake)
   claim every seat in 0..seats { is_paid_fairly(result, seat) }
   claim every seat in 0..seats { is_paid_their_side_pot(result, seat) }
+  claim every a in 0..seats {
+    every b in 0..seats { are_paid_alike(result, a, b) }
+  }
 
   players = @betting.players
   var entries = [Entry { stake: 0, is_in: false, distance: 0 }; seats]
@@ -134,6 +137,14 @@ pub spec fn is_paid_their_side_pot(showdown: Showdown, seat: Seat) -> Bool {
   taken = nearer_stake(showdown, seat)
   side_pot = showdown.players.sum(other => max(min(other.stake, player.stake) - taken, 0))
   not player.is_in or paid == side_pot or (paid < side_pot and is_tied(showdown, seat))
+}
+
+// Lookouts who are in at the same distance, with equal stakes, get the same to within one chip.
+pub spec fn are_paid_alike(showdown: Showdown, a: Seat, b: Seat) -> Bool {
+  (first, second) = (showdown.players[a], showdown.players[b])
+  not (first.is_in and second.is_in and first.stake == second.stake)
+    or squared_distance(showdown, a) != squared_distance(showdown, b)
+    or showdown.chips[a] - first.chips <= showdown.chips[b] - second.chips + 1
 }
 
 // The largest stake of a nearer lookout who stayed in, or 0 if there's none.

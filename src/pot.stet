@@ -94,10 +94,22 @@ pub spec fn gets_side_pot(entries: [Entry; seats], losses: Losses, seat: Seat) -
   not entries[seat].is_in or paid == owed or (paid < owed and has_tie(entries, seat))
 }
 
+// Lookouts who tie, with equal stakes, gain the same to within one chip.
+pub spec fn splits_evenly(entries: [Entry; seats], losses: Losses) -> Bool {
+  every a in 0..seats {
+    every b in 0..seats {
+      not ties(entries[a], entries[b])
+        or entries[a].stake != entries[b].stake
+        or net_gain(losses, a) <= net_gain(losses, b) + 1
+    }
+  }
+}
+
 pub fn settle(entries: [Entry; seats]) -> Losses {
   claim every rival in 0..seats { is_fair(entries, rival, result[rival], all_chips) }
   claim every rival in 0..seats { fills_side_pots(entries, rival, result[rival], all_chips) }
   claim every seat in 0..seats { gets_side_pot(entries, result, seat) }
+  claim splits_evenly(entries, result)
 
   var losses: Losses = [[0; seats]; seats]
   var totals = [0; seats]
@@ -105,6 +117,8 @@ pub fn settle(entries: [Entry; seats]) -> Losses {
     // So far, the pot has been paid as if no stake were larger than `chip`.
     invariant every seat in 0..seats { is_fair(entries, seat, losses[seat], chip) }
     invariant every seat in 0..seats { fills_side_pots(entries, seat, losses[seat], chip) }
+    invariant every seat in 0..seats { totals[seat] == losses.sum(won => won[seat]) }
+    invariant is_even(entries, totals)
 
     for rival in 0..seats {
       invariant every seat in 0..seats {
@@ -114,6 +128,9 @@ pub fn settle(entries: [Entry; seats]) -> Losses {
       invariant every seat in 0..seats {
         fills_side_pots(entries, seat, losses[seat], if seat < rival { chip + 1 } else { chip })
       }
+
+      invariant every seat in 0..seats { totals[seat] == losses.sum(won => won[seat]) }
+      invariant is_even(entries, totals)
 
       if chip < entries[rival].stake and taker(entries, rival, chip, totals) is some(winner) {
         spec before = losses[rival]
@@ -128,6 +145,7 @@ pub fn settle(entries: [Entry; seats]) -> Losses {
     adds_up_to_side_pot(entries, losses, seat)
   }
 
+  proof ties_lose_alike(entries, losses)
   losses
 }
 
@@ -146,6 +164,12 @@ fn taker(entries: [Entry; seats], rival: Seat, chip: Chips, totals: [Int; seats]
 
   claim (result is not none) == (chip < stake_against(entries, rival))
   claim if result is some(winner) { stake_against(entries, winner) <= chip }
+
+  claim if result is some(winner) {
+    every seat, entry in entries {
+      if ties(entry, entries[winner]) and chip < entry.stake { totals[winner] <= totals[seat] }
+    }
+  }
 
   var best: Seat? = none
   for seat, entry in entries {

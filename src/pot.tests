@@ -24,6 +24,10 @@ test "a tie splits the pot to within one chip" {
   expect gains([stays(9, 4), drops(3), stays(9, 4), drops(3), drops(3)]) == [5, -3, 4, -3, -3]
 }
 
+test "the side pot's odd chip goes to whoever missed the main pot's" {
+  expect gains([stays(10, 4), stays(10, 4), stays(3, 4), drops(1), drops(4)]) == [2, 2, 1, -1, -4]
+}
+
 test "in a tie, only the larger stake wins the side pot" {
   expect gains([stays(10, 4), stays(30, 4), stays(30, 9), drops(0), drops(0)]) == [5, 25, -30, 0, 0]
 }

@@ -54,3 +54,35 @@ proof fn adds_up_to_side_pot(entries: [Entry; seats], losses: Losses, seat: Seat
     }
   }
 }
+
+spec fn is_even(entries: [Entry; seats], totals: [Int; seats]) -> Bool {
+  every a in 0..seats {
+    every b in 0..seats {
+      not ties(entries[a], entries[b])
+        or entries[a].stake != entries[b].stake
+        or totals[a] <= totals[b] + 1
+    }
+  }
+}
+
+// Those who tie are beaten by the same lookouts, so equal stakes lose the same.
+proof fn ties_lose_alike(entries: [Entry; seats], losses: Losses) {
+  require every rival in 0..seats { fills_side_pots(entries, rival, losses[rival], all_chips) }
+  claim every a in 0..seats {
+    every b in 0..seats {
+      if ties(entries[a], entries[b]) and entries[a].stake == entries[b].stake {
+        losses[a].sum() == losses[b].sum()
+      }
+    }
+  }
+
+  prove every rival in 0..seats {
+    losses[rival].sum() == min(entries[rival].stake, stake_against(entries, rival))
+  }
+
+  prove every a in 0..seats {
+    every b in 0..seats {
+      if ties(entries[a], entries[b]) { stake_against(entries, a) == stake_against(entries, b) }
+    }
+  }
+}
