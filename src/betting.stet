@@ -26,6 +26,8 @@ pub type Betting {
   next: Seat,  // The turn is the first from here that has something to decide.
   last_raise: Int,
 }
+  claim @ante > 0 and every move in @moves { move.round <= @round }
+  claim is_least_raise(@last_raise, @ante, @moves, @round)
   // Betting only moves a lookout's own chips into their own stake, and dropping out is final.
   claim every method {
     every seat in 0..seats { only_stakes((old @players)[seat], @players[seat]) }
@@ -35,6 +37,17 @@ pub spec fn only_stakes(before: Player, after: Player) -> Bool {
   after.chips + after.stake == before.chips + before.stake
     and after.stake >= before.stake
     and (before.is_in or (not after.is_in and after.stake == before.stake))
+}
+
+// The least raise is the ante, or the largest raise of this round if that's more.
+pub spec fn is_least_raise(least: Int, ante: Chips, moves: [Move], round: Round) -> Bool {
+  least >= ante
+    and (every move in moves {
+      not (move.round == round and move.action is :raise(n) and n > least)
+    })
+    and (least == ante or any move in moves {
+      move.round == round and move.action is :raise(n) and n == least
+    })
 }
 
 pub fn Player.is_all_in(self) -> Bool { @is_in and @chips == 0 }
@@ -76,6 +89,18 @@ fn Betting.can_be_answered(self, seat: Seat) -> Bool {
 
 // The least and the most that a lookout may raise by, or none if they can't raise.
 pub fn Betting.raise_limits(self, seat: Seat) -> (Int, Int)? {
+  // A raise needs chips beyond the call, and a rival who could answer it.
+  claim (result is not none)
+    == (@players[seat].chips > @owed(seat)
+      and any rival, player in @players { rival != seat and player.is_in and player.chips > 0 })
+
+  // Only an all-in raise can be for less than the least.
+  claim if result is some((least, most)) {
+    most == @players[seat].chips - @owed(seat)
+      and 0 < least <= most
+      and (is_least_raise(least, @ante, @moves, @round) or least == most < @last_raise)
+  }
+
   most = @players[seat].chips - @owed(seat)
   if most > 0 and @can_be_answered(seat) { (min(@last_raise, most), most) } else { none }
 }
@@ -111,6 +136,15 @@ pub fn Betting.is_over(self) -> Bool {
 // Plays the action for the lookout whose turn it is.
 pub fn Betting.act(edit self, action: Action) {
   claim if fails { identical(self, old self) }
+
+  // Just the raises that are outside the limits are refused.
+  claim if (old self).turn() is some(seat) {
+    succeeds
+      == (action is not :raise(_)
+        or (action is :raise(amount)
+          and (old self).raise_limits(seat) is some((least, most))
+          and least <= amount <= most))
+  }
 
   seat = @turn() else panic("it's nobody's turn")
   owed = @owed(seat)

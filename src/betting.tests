@@ -50,6 +50,12 @@ test "a raise is at least the last one, unless it's all in" {
   expect betting.raise_limits(4) == (10, 85)
 }
 
+test "the least bet goes back to the ante in each round" {
+  var betting = after([100; seats], [:raise(10), :call, :call, :call, :call])
+  betting.next_round()
+  expect betting.raise_limits(0) == (2, 88)
+}
+
 test "the last lookout left has nothing to decide" {
   betting = after([100; seats], [:drop, :drop, :drop, :drop])
   expect betting.is_over() and betting.still_in() == [4]
@@ -61,4 +67,110 @@ test "nobody bets against rivals who are all in" {
   betting.act(:call)
   betting.next_round()
   expect betting.turn() is none
+}
+
+// The rules of NOTES.md, worked out from the list of moves alone, with no other state to go stale.
+data Model {
+  chips: [Chips; seats],
+  ante: Chips,
+  opener: Seat,
+  round: Int = 0,
+  moves: List<Move> = [],
+}
+
+fn Model.stakes(self) -> List<Int> {
+  var stakes: List<Int> = @chips.map(held => Int(min(held, @ante)))
+  for move in @moves {
+    called = min(stakes.max() else 0, @chips[move.seat])
+    match move.action {
+      :drop => {}
+      :call => stakes[move.seat] = called
+      :raise(amount) => stakes[move.seat] = called + amount
+    }
+  }
+
+  stakes
+}
+
+fn Model.is_in(self, seat: Seat) -> Bool {
+  @chips[seat] > 0 and not @moves.any(move => move.seat == seat and move.action is :drop)
+}
+
+fn Model.with_chips_left(self) -> List<Seat> {
+  valley.everyone.filter(seat => @is_in(seat) and @stakes()[seat] < @chips[seat])
+}
+
+fn Model.this_round(self) -> List<Move> { @moves.filter(move => move.round == @round) }
+
+fn Model.owed(self, seat: Seat) -> Int {
+  min(@stakes().max() else 0, @chips[seat]) - @stakes()[seat]
+}
+
+fn Model.turn(self) -> Seat? {
+  first = @this_round().last().map(move => move.seat + 1) else @opener
+  able = @with_chips_left()
+  waiting = able.filter(seat => {
+    @owed(seat) > 0 or (able.size > 1 and @this_round().all(move => move.seat != seat))
+  })
+
+  try waiting.min_by(seat => (seat - first).floor_mod(seats))
+}
+
+fn Model.raise_limits(self, seat: Seat) -> (Int, Int)? {
+  most = @chips[seat] - @stakes()[seat] - @owed(seat)
+  if most == 0 or @with_chips_left() == [seat] { return none }
+  var least: Int = @ante
+  for move in @this_round() {
+    if move.action is :raise(amount) { least = max(least, amount) }
+  }
+
+  (min(least, most), most)
+}
+
+// Raises are chosen from the limits, since few random amounts would be near them.
+type Choice = drops | calls | raises_least(plus: Nudge) | raises_most(plus: Nudge)
+type Nudge = Int where -1 <= it <= 3
+type Stack = Int where 0 <= it <= 100
+type Ante = Int where 1 <= it <= 6
+
+test "the turns, prices and limits match a plain model" (
+  stacks: [Stack; seats],
+  ante: Ante,
+  opener: Seat,
+  choices: List<Choice>,
+) {
+  var chips: [Chips; seats] = [0; seats]
+  for seat, stack in stacks { chips[seat] = stack }
+  var betting = Betting(chips, ante, opener), model = Model { chips, ante, opener }, played = 0
+  loop {
+    expect betting.stakes() == model.stakes() and betting.moves == model.moves
+    expect betting.still_in() == valley.everyone.filter(seat => model.is_in(seat))
+    expect betting.turn() == model.turn()
+    seat = model.turn() else {
+      expect betting.is_over() == (model.round == 2 or betting.still_in().size <= 1)
+      if betting.is_over() { return }
+      betting.next_round()
+      model.round += 1
+      continue
+    }
+
+    limits = model.raise_limits(seat)
+    expect not betting.is_over() and betting.raise_limits(seat) == limits
+    (least, most) = limits else (1, 0)
+    action = match choices.get(played) else Choice.calls {
+      :drops => Action.drop
+      :calls => :call
+      :raises_least(plus) => :raise(least + plus)
+      :raises_most(plus) => :raise(most + plus)
+    }
+
+    played += 1
+    if action is :raise(amount) and not (least <= amount <= most) {
+      expect betting.act(action) fails
+    } else {
+      betting.act(action)
+      (pot, owed) = (model.stakes().sum(), model.owed(seat))
+      model.moves.push(Move { seat, round: model.round, action, pot, owed })
+    }
+  }
 }
