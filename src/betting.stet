@@ -1,6 +1,6 @@
 // The betting on one flash. Everything here is public: it knows nothing of the strike.
 import ./hints { hints_per_flash }
-import ./pot { Chips }
+import ./pot { Chips, all_chips }
 import ./valley { Seat, seats }
 
 // Rounds are numbered by how many hints are out, so the first is 0.
@@ -28,6 +28,16 @@ pub type Betting {
 }
   claim @ante > 0 and every move in @moves { move.round <= @round }
   claim is_least_raise(@last_raise, @ante, @moves, @round)
+  claim every player in @players { player.chips + player.stake <= all_chips }
+  claim drops_are_covered(@players)
+  // Whoever has yet to act in a round is never ahead of someone who could still bet.
+  claim every waiting in @players {
+    every other in @players {
+      if waiting.can_bet() and not waiting.has_acted and other.can_bet() {
+        waiting.stake <= other.stake
+      }
+    }
+  }
   // Betting only moves a lookout's own chips into their own stake, and dropping out is final.
   claim every method {
     every seat in 0..seats { only_stakes((old @players)[seat], @players[seat]) }
@@ -37,6 +47,13 @@ pub spec fn only_stakes(before: Player, after: Player) -> Bool {
   after.chips + after.stake == before.chips + before.stake
     and after.stake >= before.stake
     and (before.is_in or (not after.is_in and after.stake == before.stake))
+}
+
+// Someone who's still in has matched the stake of each lookout who dropped out, and so can win it.
+pub spec fn drops_are_covered(players: [Player; seats]) -> Bool {
+  every player in players {
+    player.stake == 0 or any other in players { other.is_in and other.stake >= player.stake }
+  }
 }
 
 // The least raise is the ante, or the largest raise of this round if that's more.
@@ -57,6 +74,7 @@ fn Player.can_bet(self) -> Bool { @is_in and @chips > 0 }
 // Takes the antes. Someone with less puts in what they have, and someone with nothing sits out.
 pub fn Betting.new(chips: [Chips; seats], ante: Chips, opener: Seat) -> Betting {
   require ante > 0
+  claim never panics
   claim every seat, player in result.players { player.chips + player.stake == chips[seat] }
 
   var players = [Player { chips: 0, stake: 0, is_in: false }; seats]
@@ -135,7 +153,16 @@ pub fn Betting.is_over(self) -> Bool {
 
 // Plays the action for the lookout whose turn it is.
 pub fn Betting.act(edit self, action: Action) {
+  require @turn() is not none, "it's nobody's turn"
+
+  // In particular, no bet or call takes more chips than the lookout has.
+  claim never panics
   claim if fails { identical(self, old self) }
+
+  // Nobody else's chips move, and nobody else drops out.
+  claim every seat, player in @players {
+    (old self).turn() == seat or player == (old @players)[seat]
+  }
 
   // Just the raises that are outside the limits are refused.
   claim if (old self).turn() is some(seat) {

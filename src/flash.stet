@@ -116,7 +116,7 @@ pub spec fn is_paid_fairly(showdown: Showdown, seat: Seat) -> Bool {
   matched = showdown.players.sum(other => min(other.stake, player.stake))
   0 <= paid <= matched
     and (every rival in 0..seats { showdown.losses[rival][seat] <= player.stake })
-    and (player.is_in or paid <= player.stake)
+    and (player.is_in or paid == 0)
     and (paid == matched or not is_sole_nearest(showdown, seat))
 }
 

@@ -14,6 +14,8 @@ proof fn follows_from_entries(showdown: Showdown, entries: [Entry; seats], seat:
     pot.is_fair(entries, rival, showdown.losses[rival], pot.all_chips)
   }
 
+  require betting.drops_are_covered(showdown.players)
+  require pot.fills_side_pots(entries, seat, showdown.losses[seat], pot.all_chips)
   require pot.gets_side_pot(entries, showdown.losses, seat)
   claim is_paid_fairly(showdown, seat)
   claim is_paid_their_side_pot(showdown, seat)
