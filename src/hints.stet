@@ -34,6 +34,10 @@ fn answer(question: Question, landmark: Landmark, strike: Point) -> Bool {
 pub fn Hint.allows(self, place: Point) -> Bool { answer(@question, @landmark, place) == @answer }
 
 pub fn places_allowed(known: [Hint]) -> List<Point> {
+  claim every place in valley.points {
+    result.has(place) == every hint in known { hint.allows(place) }
+  }
+
   valley.points.filter(place => known.all(hint => hint.allows(place)))
 }
 
@@ -52,12 +56,23 @@ pub fn Hint.wording(self) -> Text {
 
 pub fn draw(strike: Point, edit weather: Rng) -> [Hint; hints_per_flash] {
   claim every hint in result { hint.allows(strike) }
+  claim is_news(result[0], []) and is_news(result[1], [result[0]])
 
   first = draw_next([], strike, edit weather)
   [first, draw_next([first], strike, edit weather)]
 }
 
+// A hint has a new question and a new landmark, and rules out a fifth of the places that were left.
+pub spec fn is_news(hint: Hint, known: [Hint]) -> Bool {
+  left = places_allowed(known)
+  5 * left.count(place => not hint.allows(place)) >= left.size and every earlier in known {
+    earlier.question != hint.question and earlier.landmark != hint.landmark
+  }
+}
+
 fn draw_next(known: [Hint], strike: Point, edit weather: Rng) -> Hint {
+  claim result.allows(strike) and is_news(result, known)
+
   (question, landmark) = weather.choice(open_questions(known)) else panic("nothing is left to ask")
   ask(question, landmark, strike)
 }
@@ -65,17 +80,32 @@ fn draw_next(known: [Hint], strike: Point, edit weather: Rng) -> Hint {
 // A hint should be news. So it asks a new question about a new landmark, and either answer would
 // rule out at least a fifth of the places that are left.
 fn open_questions(known: [Hint]) -> List<(Question, Landmark)> {
+  claim every pair in result { is_open(pair.0, pair.1, known) }
+
   places = places_allowed(known)
   var open = List<(Question, Landmark)>()
   for question in Question.all {
+    invariant every pair in open { is_open(pair.0, pair.1, known) }
+
     for landmark in Landmark.all {
+      invariant every pair in open { is_open(pair.0, pair.1, known) }
+
       if known.any(hint => hint.question == question or hint.landmark == landmark) { continue }
       yes = places.count(place => answer(question, landmark, place))
+      prove places.count(place => not Hint { question, landmark, answer: false }.allows(place))
+        == yes
+      prove places.count(place => not Hint { question, landmark, answer: true }.allows(place))
+        == places.size - yes
       if 5 * min(yes, places.size - yes) >= places.size { open.push((question, landmark)) }
     }
   }
 
   open
+}
+
+spec fn is_open(question: Question, landmark: Landmark, known: [Hint]) -> Bool {
+  is_news(Hint { question, landmark, answer: true }, known)
+    and is_news(Hint { question, landmark, answer: false }, known)
 }
 
 fn ask(question: Question, landmark: Landmark, strike: Point) -> Hint {

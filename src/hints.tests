@@ -39,6 +39,26 @@ test "whatever the first hint was, there's something left to ask" {
   expect not open_questions([first]).is_empty()
 }
 
+// The places are counted here from the grid, and not by `places_allowed`.
+fn share_ruled_out(hint: Hint, known: [Hint]) -> F64 {
+  var left = 0, ruled_out = 0
+  for x in 0..valley.width {
+    for y in 0..valley.height {
+      if not known.all(earlier => earlier.allows(Point { x, y })) { continue }
+      left += 1
+      if not hint.allows(Point { x, y }) { ruled_out += 1 }
+    }
+  }
+
+  F64(ruled_out) / F64(left)
+}
+
+test "each hint rules out at least a fifth of what was left" (seed: u32, strike: Point) {
+  var weather = random.new(seed)
+  [first, second] = draw(strike, edit weather)
+  expect share_ruled_out(first, []) >= 0.2 and share_ruled_out(second, [first]) >= 0.2
+}
+
 test "a question isn't asked if the first hint has answered it" {
   first = Hint { question: :raining_at, landmark: :quarry, answer: true }
   expect not open_questions([first]).has((:west_of, :mill))
