@@ -16,11 +16,25 @@ pub type Flash { strike: Point, hints: [Hint; hints_per_flash], pub readonly bet
 
 pub spec fn Flash.has_same_strike(self, other: Flash) -> Bool { @strike == other.strike }
 
+pub spec fn Flash.has_same_hints(self, other: Flash) -> Bool { @hints == other.hints }
+
 pub fn Flash.new(take betting: Betting, edit weather: Rng) -> Flash {
   claim identical(result.betting, old betting)
 
-  strike = Point { x: weather.below(valley.width), y: weather.below(valley.height) }
+  // The strike is drawn once and kept, so it's spread just as `draw_strike` spreads it.
+  claim draw_strike.calls.size == 1 and last draw_strike returned strike and strike == result.strike
+
+  // The questions come from new random numbers. The strike's own would give it away.
+  claim before hints.draw(_, fresh) {
+    any draw_strike(left) returned _ { identical(left, fresh) }
+  }
+
+  strike = draw_strike(edit weather)
   Flash { strike, hints: hints.draw(strike, edit weather), betting }
+}
+
+fn draw_strike(edit weather: Rng) -> Point {
+  Point { x: weather.below(valley.width), y: weather.below(valley.height) }
 }
 
 pub fn Flash.view(self, seat: Seat) -> View {

@@ -29,6 +29,19 @@ test "the valley's points are all the places where lightning can strike" {
   expect Set.of(valley.points).size == valley.points.size
 }
 
+// Every percentage on the map, and every rival's odds, take this for granted.
+test "lightning is equally likely at each point of the valley" {
+  var weather = random.new(1), hits = Map<Point, Int>()
+  for _ in 0..200 * valley.points.size { hits.increment(draw_strike(edit weather)) }
+  expect hits.size == valley.points.size
+
+  // For an even spread, chi-squared is 1,727 give or take 59, and each point's hits 200 give or
+  // take 14. These bounds allow five times that.
+  chi_squared = hits.values().sum(times => (times - 200) * (times - 200)) / 200
+  expect 1432 < chi_squared < 2022
+  expect hits.all((_, times) => 130 < times < 270)
+}
+
 test "any betting comes to an end, with the strike still on every ring" (
   seed: u32,
   opener: Seat,

@@ -20,8 +20,16 @@ pub type Game {
   claim every method {
     @flash.has_same_strike(old @flash) or (old @flash).betting.is_over()
   }
+  // Only dealing uses up the weather.
+  claim every method except [next_flash] { identical(@weather, old @weather) }
 
 pub fn Game.new(length: FlashNumber, take weather: Rng) -> Game {
+  claim every player in result.flash.betting.players {
+    player.chips + player.stake == starting_chips
+  }
+
+  claim any Flash.new(_, left) returned _ { identical(left, result.weather) }
+
   flash = deal(1, [starting_chips; seats], edit weather)
   Game { flash, length, weather }
 }
@@ -43,8 +51,29 @@ pub fn Game.next_flash(edit self) {
     player.chips + player.stake == (old @flash).showdown().chips[seat]
   }
 
+  // The deal goes on from where the last one left the weather, and the next goes on from this one.
+  claim before Flash.new(_, weather) { identical(weather, old @weather) }
+  claim any Flash.new(_, weather) returned dealt {
+    identical(dealt, @flash) and identical(weather, @weather)
+  }
+
   @number += 1
   @flash = deal(@number, @flash.showdown().chips, edit @weather)
+}
+
+// The same weather brings the same strike and hints, and leaves the same weather for the next
+// flash, whatever chips the lookouts have won or lost. Nothing calls this: it's here to be proved.
+pub fn deal_ignores_chips(
+  weather: Rng,
+  number: FlashNumber,
+  chips: [Chips; seats],
+  other_chips: [Chips; seats],
+) -> ProofOnly<Bool> {
+  claim result
+
+  var first = copy weather, second = copy weather
+  (a, b) = (deal(number, chips, edit first), deal(number, other_chips, edit second))
+  proof_only(a.has_same_strike(b) and a.has_same_hints(b) and identical(first, second))
 }
 
 pub type Ending = broke | took_everything | storm_passed

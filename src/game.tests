@@ -42,3 +42,38 @@ test "the betting has no effect on where the strike was" (seed: u32) {
   wild.bet_to_the_end(is_reckless: true)
   expect calm.flash.showdown().strike == wild.flash.showdown().strike
 }
+
+// Plays a whole storm, and returns each flash as its betting ended.
+fn storm(length: FlashNumber, seed: u32, is_reckless: Bool) -> List<Flash> {
+  var game = Game(length, random.new(seed)), flashes = List<Flash>()
+  loop {
+    game.bet_to_the_end(is_reckless)
+    flashes.push(game.flash)
+    if game.number == length { return flashes }
+    game.next_flash()
+  }
+}
+
+test "a seed fixes every strike and hint of the storm, however anyone bets" (seed: u32) {
+  (calm, wild) = (storm(4, seed, is_reckless: false), storm(4, seed, is_reckless: true))
+  for at, flash in wild {
+    expect flash.showdown().strike == calm[at].showdown().strike
+
+    // A flash that ends early has fewer hints.
+    expect flash.public_hints() == calm[at].public_hints()[..flash.betting.round]
+  }
+}
+
+test "each flash has a strike of its own, and they fall all over the valley" {
+  strikes = storm(600, 1, is_reckless: false).map(flash => flash.showdown().strike)
+
+  // By chance alone, 600 strikes fall on about 507 different points, and 50 in each of 12 squares.
+  expect Set.of(strikes).size > 470
+  squares = strikes.group_by(strike => (strike.x / 12, strike.y / 12))
+  expect squares.size == 12 and squares.all((_, inside) => 25 < inside.size < 75)
+}
+
+test "the ante that's taken goes up by 2 every five flashes" {
+  expect storm(11, 1, is_reckless: false).map(flash => flash.betting.ante)
+    == [2, 2, 2, 2, 2, 4, 4, 4, 4, 4, 6]
+}
