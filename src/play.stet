@@ -1,8 +1,9 @@
 // The conversation with the player, in whole lines.
+import arrays
 import io
 import random { Rng }
 import system
-import ./betting { Refusal }
+import ./betting { Betting, Refusal }
 import ./cast { you }
 import ./chart
 import ./commands
@@ -10,7 +11,7 @@ import ./flash { Flash }
 import ./game { Ending, FlashNumber, Game }
 import ./narration
 import ./rivals { Rival }
-import ./valley
+import ./valley { Seat, seats }
 
 const rules = """
   Five lookouts see one flash, and each secretly counts the seconds to its
@@ -30,14 +31,17 @@ const rules = """
 
 // Each seat has its own whims, apart from the weather. If they were shared, one rival's would
 // depend on how many another had drawn, and so on that one's count.
-type Session { game: Game, whims: List<Rng>, has_quit: Bool = false }
+type Session { game: Game, whims: [Rng; seats], has_quit: Bool = false }
+
+fn Session.new(length: FlashNumber, seed: u64) -> Session {
+  Session {
+    game: Game(length, random.stream(seed, 0)),
+    whims: arrays.map(valley.everyone, seat => random.stream(seed, 1 + seat)),
+  }
+}
 
 pub fn run(length: FlashNumber, seed: u64) {
-  var session = Session {
-    game: Game(length, random.stream(seed, 0)),
-    whims: valley.everyone.map(seat => random.stream(seed, 1 + seat)),
-  }
-
+  var session = Session(length, seed)
   Console.print("CLOSEST TO THE LIGHTNING\n\n{rules}")
   session.play_flash()
   while session.game.ending(you) is none and not session.has_quit and wants_another() {
@@ -63,6 +67,12 @@ fn Session.play_flash(edit self) {
     last Flash.view returned view and cast.rival_at(view.seat) == rival
   }
 
+  // No move is made for a rival, and no whim of theirs is touched, except in their own turn.
+  claim never uses Betting.act except [Session.take_your_turn, Session.take_rival_turn]
+  claim before Session.take_your_turn(session) { session.game.flash.betting.turn() == you }
+  claim before Session.take_rival_turn(session) { are_whims_untouched(session, old self) }
+  claim are_whims_untouched(self, old self)
+
   Console.print("\n=== Flash {@game.number} of {@game.length}, ante {@game.flash.betting.ante} ===")
   Console.print(narration.chips_in_hand(@game.flash.betting))
   Console.print(narration.thunder(@game.flash.view(you).count))
@@ -73,17 +83,50 @@ fn Session.play_flash(edit self) {
       continue
     }
 
-    if cast.rival_at(seat) is some(rival) {
-      action = rival.decide(@game.flash.view(seat), edit @whims[seat])
-      @game.act(action) catch _ { panic("a rival broke the rules of betting") }
-    } else {
-      @take_your_turn()
-    }
-
+    if seat == you { @take_your_turn() } else { @take_rival_turn() }
     Console.print(narration.last_move(@game.flash.betting))
   }
 
   Console.print("\n--- Showdown ---\n{narration.showdown(@game.flash.showdown())}")
+}
+
+// The whims are as the last rival's turn left them, or as they were at the start if there's been
+// none.
+spec fn are_whims_untouched(now: Session, start: Session) -> Bool {
+  (last Session.take_rival_turn(left) returned _ and identical(left.whims, now.whims))
+    or (Session.take_rival_turn never called and identical(start.whims, now.whims))
+}
+
+fn Session.take_rival_turn(edit self) uses nothing {
+  // The move that's played is the one that the rival decided on.
+  claim before Game.act(_, action) { last Rival.decide returned action }
+  claim Game.act.calls.size == 1
+
+  // No other seat's whims are used up.
+  claim every seat in 0..seats {
+    (old @game).flash.betting.turn() == seat or identical(@whims[seat], (old @whims)[seat])
+  }
+
+  seat = @game.flash.betting.turn() else panic("it's nobody's turn")
+  rival = cast.rival_at(seat) else panic("it's the player's turn")
+  action = rival.decide(@game.flash.view(seat), edit @whims[seat])
+  @game.act(action) catch _ { panic("a rival broke the rules of betting") }
+}
+
+// A rival who has the same view and the same whims in two games plays the same move in both, and is
+// left with the same whims. Nothing calls this: it's here to be proved.
+pub fn rival_cannot_peek(take a: Session, take b: Session, seat: Seat) -> ProofOnly<Bool> {
+  proved require a.game.flash.betting.turn() == seat
+  proved require identical(a.game.flash.view(seat), b.game.flash.view(seat))
+  proved require identical(a.whims[seat], b.whims[seat])
+  claim result
+
+  a.take_rival_turn()
+  b.take_rival_turn()
+  proof_only(
+    identical(a.game.flash.betting, b.game.flash.betting)
+      and identical(a.whims[seat], b.whims[seat])
+  )
 }
 
 fn Session.show_ring(self) { Console.print(chart.ring(@game.flash.view(you))) }

@@ -1,0 +1,62 @@
+import system { FakeStdin, FakeStdout }
+import ./betting { Action, Move }
+import ./hints { Hint }
+import ./valley { Count, Point }
+
+with Stdin = FakeStdin.new(""), Stdout, Console = FakeStdout.new()
+
+// Plays one flash, in which the player looks at the map and calls at each turn. The rivals always
+// start with the same whims, so these flashes differ only in their strikes and hints.
+fn played_flash(weather: Int) -> Flash {
+  Stdin.input = copy "map\ncall\n".repeat(20).bytes
+  Stdout.out.clear()
+  var session = Session { ..Session(1, seed: 0), game: Game(1, random.new(1 + weather)) }
+  session.play_flash()
+  session.game.flash
+}
+
+// All that a lookout may know at some moment of a flash.
+data Knowledge { seat: Seat, count: Count, hints: List<Hint>, moves: List<Move> }
+
+fn knowledge(flash: Flash, seat: Seat, hints_out: Int, moves_made: Int) -> Knowledge {
+  Knowledge {
+    seat,
+    count: valley.count(seat, flash.showdown().strike),
+    hints: flash.public_hints()[..hints_out],
+    moves: flash.betting.moves[..moves_made],
+  }
+}
+
+test "in flashes that a rival can't tell apart, they make the same move" {
+  set_time_limit(120s)
+  var earlier = Map<Knowledge, Action>(), comparisons = [0; seats]
+  for weather in 0..600 {
+    flash = played_flash(weather)
+    for at, move in flash.betting.moves {
+      if earlier.put(knowledge(flash, move.seat, move.round, at), move.action) is some(action) {
+        expect move.action == action
+        comparisons[move.seat] += 1
+      }
+    }
+  }
+
+  expect comparisons.all(times => times > 400)
+}
+
+// Everyone drops out of each flash. Returns where its strikes were.
+fn strikes(take game: Game) -> List<Point> {
+  var places = List<Point>()
+  loop {
+    while not game.flash.betting.is_over() { game.act(:drop) }
+    places.push(game.flash.showdown().strike)
+    if game.number == game.length { return places }
+    game.next_flash()
+  }
+}
+
+// Two sets of random numbers would deal the same storm if they were the same.
+test "the weather and each seat have random numbers of their own" (seed: u64) {
+  session = Session(4, seed)
+  storms = session.whims.map(whims => strikes(Game(4, whims))) + [strikes(session.game)]
+  expect Set.of(storms).size == seats + 1
+}
