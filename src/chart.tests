@@ -31,6 +31,19 @@ test "the ring is cut by the hints, and leaves out a rival who dropped" {
     """
 }
 
+test "wherever the strike was, the ring is drawn through it" {
+  betting = Betting([100; 5], ante: 2, opener: 0)
+  hint_count = each(0, 2)
+  var weather = random.new(1)
+  for place in valley.points {
+    known = hints.draw(place, edit weather)[..hint_count]
+    drawn = ring(View { seat: 0, count: valley.count(0, place), hints: known, betting })
+
+    // A hill or a landmark may be drawn over it.
+    expect drawn.lines()[1 + place.y / 2][1 + place.x] is not ' ' | '.'
+  }
+}
+
 test "the showdown's thunder reaches the winner's hill" {
   var weather = random.new(3)
   var flash = Flash(Betting([100; 5], ante: 2, opener: 0), edit weather)

@@ -12,6 +12,7 @@ import ./game { Ending, FlashNumber, Game }
 import ./narration
 import ./rivals { Rival }
 import ./valley { Seat, seats }
+import ./view { View }
 
 const rules = """
   Five lookouts see one flash, and each secretly counts the seconds to its
@@ -73,9 +74,12 @@ fn Session.play_flash(edit self) {
   claim before Session.take_rival_turn(session) { are_whims_untouched(session, old self) }
   claim are_whims_untouched(self, old self)
 
+  // Outside a rival's turn, which prints nothing, the only view that's taken is the player's.
+  claim never uses Flash.view except [Session.your_view, Session.take_rival_turn]
+
   Console.print("\n=== Flash {@game.number} of {@game.length}, ante {@game.flash.betting.ante} ===")
   Console.print(narration.chips_in_hand(@game.flash.betting))
-  Console.print(narration.thunder(@game.flash.view(you).count))
+  Console.print(narration.thunder(@your_view().count))
   @show_ring()
   while not @game.flash.betting.is_over() {
     seat = @game.flash.betting.turn() else {
@@ -129,7 +133,17 @@ pub fn rival_cannot_peek(take a: Session, take b: Session, seat: Seat) -> ProofO
   )
 }
 
-fn Session.show_ring(self) { Console.print(chart.ring(@game.flash.view(you))) }
+fn Session.your_view(self) -> View {
+  claim result.seat == you and identical(result, @game.flash.view(you))
+
+  @game.flash.view(you)
+}
+
+fn Session.show_ring(self) {
+  claim before chart.ring(view) { identical(view, @your_view()) }
+
+  Console.print(chart.ring(@your_view()))
+}
 
 fn Session.open_round(edit self) {
   hint = @game.next_round()

@@ -43,6 +43,57 @@ test "in flashes that a rival can't tell apart, they make the same move" {
   expect comparisons.all(times => times > 400)
 }
 
+fn lines_before_the_showdown() -> List<Text> {
+  (text, rest) = Stdout.out.utf8_lossy().cut_text("--- Showdown ---")
+  expect rest is not none
+  text.lines().map(line => copy line)
+}
+
+test "in flashes that the player can't tell apart, the same lines are printed" {
+  set_time_limit(120s)
+  var earlier = Map<(Knowledge, Int), Text>(), late_comparisons = 0
+  for weather in 0..600 {
+    flash = played_flash(weather)
+    var hints_out = 0, moves_made = 0
+    for at, line in lines_before_the_showdown() {
+      if line.starts_with("Hint ") { hints_out += 1 }
+      if line.starts_with("  ") { moves_made += 1 }
+      if earlier.put((knowledge(flash, you, hints_out, moves_made), at), line) is some(other) {
+        expect line == other
+        if hints_out == 2 { late_comparisons += 1 }
+      }
+    }
+  }
+
+  expect late_comparisons > 100
+}
+
+test "the player is told their own count and the real hints, and shown their own ring" (
+  weather: u32,
+) {
+  flash = played_flash(weather)
+  strike = flash.showdown().strike
+  seconds = valley.count(you, strike).with_noun("second", "seconds")
+  lines = lines_before_the_showdown()
+  expect lines.count(line => line.starts_with("Lightning! You count {seconds},")) == 1
+  known = flash.public_hints()
+  expect lines.filter(line => line.starts_with("Hint "))
+    == List.filled_by(known.size, at => "Hint {at + 1}: {known[at].wording()}")
+
+  var maps = 0
+  for at, line in lines {
+    if not line.contains("- north -") { continue }
+    maps += 1
+    expect lines[at + 1].ends_with("Your ring: {seconds}")
+    expect lines[at + 1 + strike.y / 2][1 + strike.x] is not ' ' | '.'
+  }
+
+  // There's one at the start and one for each `map`, and one with each hint if the player can bet.
+  turns = flash.betting.moves.filter(move => move.seat == you)
+  expect maps
+    == 1 + turns.size + Set.of(turns.map(move => move.round).filter(round => round > 0)).size
+}
+
 // Everyone drops out of each flash. Returns where its strikes were.
 fn strikes(take game: Game) -> List<Point> {
   var places = List<Point>()
