@@ -11,6 +11,12 @@ data Options {
 
 Options is cli.Cli
 
+// Only the storm prints anything until it's over, and no storm follows the printing of its seed.
+claim never uses Stdout except [cli.read, cli.report, play.Session.play_storm, play.print_seed]
+claim never uses Log except [cli.read, cli.report, io.report]
+claim before play.print_seed(_) { play.Session.play_storm returned _ }
+claim before play.Session.play_storm(_) { play.print_seed never called and io.report never called }
+
 fn main() -> u8 {
   options = cli.read<Options>("lightning") catch e { return cli.report(e) }
   seed = options.seed else u64(Random.below(1_000_000_000))

@@ -25,6 +25,35 @@ test "a storm has a showdown for each flash, and its seed repeats it" with scena
   })
 }
 
+test "the seed is only printed in the last line" with scenarios {
+  arguments = each("--seed 987654321 --flashes 2", "--flashes 2")
+  with_game(() => {
+    text = transcript(arguments, "help\nmap\nwhat\ndrop\nhelp\n\ndrop\n")
+    expect text.count("--- Showdown ---") == 2
+    seed = (text.words().last() else "").trim_suffix(".")
+    expect text.ends_with("--seed {seed}.\n") and text.count(seed) == 1
+  })
+}
+
+test "a game without a seed has a new storm" with scenarios {
+  with_game(() => { expect transcript("", "") != transcript("", "") })
+}
+
+// This would catch the seed in any form, and anything else that tells one strike from another.
+test "all that's printed before the first bet follows from your count" with scenarios {
+  with_game(() => {
+    var openings = Map<Text, Text>()
+    for seed in 0..40 {
+      (opening, rest) = transcript("--seed {seed}", "").cut_text("--+\n  Ada ")
+      expect rest is not none
+      thunder = opening.lines().first_where(line => line.starts_with("Lightning!")) else ""
+      if openings.put(thunder, opening) is some(other) { expect opening == other }
+    }
+
+    expect 5 < openings.size < 25
+  })
+}
+
 test "the count that you're told is the one that the showdown gives you" with scenarios {
   with_game(() => {
     lines = transcript("--seed 7", "drop\n\n".repeat(15)).lines()

@@ -43,16 +43,25 @@ fn Session.new(length: FlashNumber, seed: u64) -> Session {
 
 pub fn run(length: FlashNumber, seed: u64) {
   var session = Session(length, seed)
+  session.play_storm()
+  print_seed(seed)
+}
+
+fn print_seed(seed: u64) {
+  Console.print("To play this storm again, use --seed {seed}.")
+}
+
+// The seed gives away every strike, so a Session isn't told it.
+fn Session.play_storm(edit self) {
   Console.print("CLOSEST TO THE LIGHTNING\n\n{rules}")
-  session.play_flash()
-  while session.game.ending(you) is none and not session.has_quit and wants_another() {
-    session.game.next_flash()
-    session.play_flash()
+  @play_flash()
+  while @game.ending(you) is none and not @has_quit and wants_another() {
+    @game.next_flash()
+    @play_flash()
   }
 
-  Console.print("\n{farewell(session.game.ending(you))}")
-  Console.print(narration.standings(session.game.flash.showdown().chips))
-  Console.print("To play this storm again, use --seed {seed}.")
+  Console.print("\n{farewell(@game.ending(you))}")
+  Console.print(narration.standings(@game.flash.showdown().chips))
 }
 
 table farewell(ending: Ending?) -> Str {
