@@ -159,6 +159,15 @@ pub fn Betting.act(edit self, action: Action) {
   claim never panics
   claim if fails { identical(self, old self) }
 
+  // The action is played as it was given, and that's what everyone sees.
+  claim if succeeds and (old self).turn() is some(seat) {
+    is_played(action, (old self).owed(seat), (old @players)[seat], @players[seat])
+      and @moves.size == (old @moves).size + 1
+      and @moves.last() is some(move)
+      and move.seat == seat
+      and move.action == action
+  }
+
   // Nobody else's chips move, and nobody else drops out.
   claim every seat, player in @players {
     (old self).turn() == seat or player == (old @players)[seat]
@@ -191,6 +200,14 @@ pub fn Betting.act(edit self, action: Action) {
   @players[seat].has_acted = true
   @next = (seat + 1) % seats
   @moves.push(move)
+}
+
+pub spec fn is_played(action: Action, owed: Chips, before: Player, after: Player) -> Bool {
+  match action {
+    :drop => not after.is_in and after.stake == before.stake
+    :call => after.is_in and after.stake == before.stake + owed
+    :raise(amount) => after.is_in and after.stake == before.stake + owed + amount
+  }
 }
 
 fn Player.put_in(edit self, amount: Chips) {

@@ -78,6 +78,7 @@ pub type Showdown {
 
 pub fn Flash.showdown(self) -> Showdown {
   require @betting.is_over()
+  proved require @betting.is_over()
   claim result.strike == @strike and result.players == @betting.players
 
   claim betting.is_level(result.players)

@@ -81,6 +81,7 @@ pub type Ending = broke | took_everything | storm_passed
 // Returns why this showdown is a lookout's last, or none if they can play on.
 pub fn Game.ending(self, seat: Seat) -> Ending? {
   require @flash.betting.is_over()
+  proved require @flash.betting.is_over()
 
   chips = @flash.showdown().chips[seat]
   if chips == 0 { return :broke }

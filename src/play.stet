@@ -53,6 +53,9 @@ fn print_seed(seed: u64) {
 
 // The seed gives away every strike, so a Session isn't told it.
 fn Session.play_storm(edit self) {
+  // No new game starts in mid-storm, so the chips and the weather carry on from flash to flash.
+  claim never uses Game.new
+
   Console.print("CLOSEST TO THE LIGHTNING\n\n{rules}")
   @play_flash()
   while @game.ending(you) is none and not @has_quit and wants_another() {
@@ -72,6 +75,10 @@ table farewell(ending: Ending?) -> Str {
 }
 
 fn Session.play_flash(edit self) {
+  // The strike at the showdown is the one from before the first bet.
+  claim @game.flash.has_same_strike(old @game.flash) and @game.flash.has_same_hints(old @game.flash)
+  claim if succeeds { @game.flash.betting.is_over() }
+
   // A rival is only ever asked to decide from the view that the flash gave for their own seat.
   claim before Rival.decide(rival, view, _) {
     last Flash.view returned view and cast.rival_at(view.seat) == rival
@@ -112,10 +119,11 @@ spec fn are_whims_untouched(now: Session, start: Session) -> Bool {
 
 fn Session.take_rival_turn(edit self) uses nothing {
   // The move that's played is the one that the rival decided on.
-  claim before Game.act(_, action) { last Rival.decide returned action }
-  claim Game.act.calls.size == 1
+  claim before Betting.act(_, action) { last Rival.decide returned action }
+  claim Betting.act.calls.size == 1 and Rival.decide.calls.size == 1
 
-  // No other seat's whims are used up.
+  // The rival's own whims are used up, and no other seat's are.
+  claim any Rival.decide(_, view, left) returned _ { identical(left, @whims[view.seat]) }
   claim every seat in 0..seats {
     (old @game).flash.betting.turn() == seat or identical(@whims[seat], (old @whims)[seat])
   }
@@ -179,6 +187,14 @@ fn Session.take_your_turn(edit self) {
 
 // Returns whether the line ended the player's turn.
 fn Session.obey(edit self, line: Str) -> Bool {
+  // The player's move is the one that they typed, and quitting drops out.
+  claim before Betting.act(_, action) {
+    last commands.parse(typed, _, seat) returned command
+      and typed == line
+      and seat == you
+      and (command == :act(action) or (command is :quit and action is :drop))
+  }
+
   command = commands.parse(line, @game.flash.betting, you)
   match command {
     :act(action) => @game.act(action)
