@@ -77,6 +77,20 @@ fn draw_next(known: [Hint], strike: Point, edit weather: Rng) -> Hint {
   ask(question, landmark, strike)
 }
 
+// Which question is asked depends on the weather and the earlier answer, and not on the strike. So
+// a hint tells no more than its answer. Nothing calls this: it's here to be proved.
+pub fn question_ignores_strike(weather: Rng, a: Point, b: Point) -> Bool {
+  claim result
+
+  var first = copy weather, second = copy weather
+  (of_a, of_b) = (draw(a, edit first), draw(b, edit second))
+  of_a[0].asks_the_same(of_b[0]) and (of_a[0] != of_b[0] or of_a[1].asks_the_same(of_b[1]))
+}
+
+fn Hint.asks_the_same(self, other: Hint) -> Bool {
+  @question == other.question and @landmark == other.landmark
+}
+
 // A hint should be news. So it asks a new question about a new landmark, and either answer would
 // rule out at least a fifth of the places that are left.
 fn open_questions(known: [Hint]) -> List<(Question, Landmark)> {
