@@ -8,16 +8,17 @@ fn facing(action: Action) -> Betting {
 test "commands can be short, spaced out or in capitals" {
   betting = facing(:raise(10))
   expect parse(each("call", "c", "  CALL "), betting, 0) == :act(:call)
-  expect parse(each("raise 12", "raise by 12", "r  12", "Bet 12"), betting, 0) == :act(:raise(12))
+  expect parse(each("raise 12", "raise by 12", "r  12", "Bet 12", "b 12"), betting, 0)
+    == :act(:raise(12))
   expect parse(each("drop", "drop out", "d", "fold"), betting, 0) == :act(:drop)
   expect parse(each("map", "m"), betting, 0) == :map
-  expect parse(each("help", "?"), betting, 0) == :help
+  expect parse(each("help", "h", "?"), betting, 0) == :help
   expect parse(each("quit", "q"), betting, 0) == :quit
 }
 
 test "a check never costs chips" {
-  expect parse("check", facing(:call), 0) == :act(:call)
-  expect parse("check", facing(:raise(10)), 0) fails :bet_to_answer
+  expect parse(each("check", "k"), facing(:call), 0) == :act(:call)
+  expect parse(each("check", "k"), facing(:raise(10)), 0) fails :bet_to_answer
 }
 
 test "all in raises by what's left after the call, or else just calls" {

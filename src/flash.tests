@@ -1,3 +1,5 @@
+import ./chart
+
 fn flash_at(strike: Point, chips: [Chips; seats]) -> Flash {
   var weather = random.new(1)
   Flash { strike, hints: hints.draw(strike, edit weather), betting: Betting(chips, 2, opener: 0) }
@@ -22,6 +24,14 @@ test "a bluff wins if the nearest lookout drops out" {
   var flash = flash_at(valley.hills[2], [100; seats])
   for action in [Action.raise(10), :drop, :drop, :drop, :drop] { flash.act(action) }
   expect flash.showdown().chips == [108, 98, 98, 98, 98]
+}
+
+test "the showdown's map has its star on the strike, even on a hill" {
+  for strike in valley.points {
+    var flash = flash_at(strike, [100; seats])
+    for _ in 0..4 { flash.act(:drop) }
+    expect chart.strike(flash.showdown()).lines()[1 + strike.y / 2][1 + strike.x] == '*'
+  }
 }
 
 test "the valley's points are all the places where lightning can strike" {

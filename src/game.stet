@@ -83,6 +83,9 @@ pub fn Game.ending(self, seat: Seat) -> Ending? {
   require @flash.betting.is_over()
   proved require @flash.betting.is_over()
 
+  // A lookout plays on for as long as there are flashes left, and chips both to stake and to win.
+  claim (result is none) == (@number < @length and 0 < @flash.showdown().chips[seat] < all_chips)
+
   chips = @flash.showdown().chips[seat]
   if chips == 0 { return :broke }
   if chips == all_chips { return :took_everything }

@@ -1,6 +1,7 @@
 import system { FakeStdin, FakeStdout }
 import ./betting { Action, Move }
 import ./hints { Hint }
+import ./pot { Chips }
 import ./valley { Count, Point }
 
 with Stdin = FakeStdin.new(""), Stdout, Console = FakeStdout.new()
@@ -110,4 +111,61 @@ test "the weather and each seat have random numbers of their own" (seed: u64) {
   session = Session(4, seed)
   storms = session.whims.map(whims => strikes(Game(4, whims))) + [strikes(session.game)]
   expect Set.of(storms).size == seats + 1
+}
+
+// Plays a whole storm on this input, and returns the session as it ended.
+fn played_storm(length: FlashNumber, seed: u64, input: Str) -> Session {
+  Stdin.input = copy input.bytes
+  Stdout.out.clear()
+  var session = Session(length, seed)
+  session.play_storm()
+  session
+}
+
+test "quitting ends the storm, in a flash or after it, whatever is typed next" {
+  input = each("", "drop\n") + each("quit\n", "q\n")
+  expect played_storm(5, seed: 7, input + "drop\n".repeat(20)).game.number == 1
+}
+
+fn has_ended_with(reason: Str, chips: [Chips; seats]) -> Bool {
+  Stdout.out.ends_with("\n{reason}\n{narration.standings(chips)}\n")
+}
+
+const broke = "You're out of chips, and it's a long, wet walk home."
+
+test "the storm ends after its last flash, or when the player is broke, with the real standings" {
+  var early_ends = 0
+  for seed in 0..20 {
+    game = played_storm(6, u64(seed), "all in\n".repeat(100)).game
+    chips = game.flash.showdown().chips
+    expect game.number == 6 or chips[you] == 0
+    expect has_ended_with(if chips[you] == 0 { broke } else { "The storm has passed." }, chips)
+    if game.number < 6 { early_ends += 1 }
+  }
+
+  expect 0 < early_ends < 20
+}
+
+// The rivals are too careful to lose everything at once, so their bets are made for them.
+test "the storm ends when the player has every chip" {
+  var session = Session(6, seed: 0)  // The first strike is nearest to the player.
+  for action in [Action.raise(98), :call, :call, :call, :call] { session.game.act(action) }
+  Stdin.input = copy "\n".repeat(10).bytes
+  session.play_storm()
+  expect session.game.number == 1
+  expect has_ended_with("Every chip in the valley is yours!", [500, 0, 0, 0, 0])
+}
+
+test "each prompt gives the pot and the price of the player's own turn" (weather: u32) {
+  turns = played_flash(weather).betting.moves.filter(move => move.seat == you)
+  prompts = lines_before_the_showdown().filter(line => line.contains("Your move:"))
+
+  // Each turn has one prompt for `map`, and one for `call`.
+  expect prompts.size == 2 * turns.size
+  var chips = 98
+  for at, turn in turns {
+    price = if turn.owed == 0 { "" } else { ", {turn.owed} to call" }
+    expect prompts[2 * at].starts_with("Pot {turn.pot}, you have {chips}{price}. ")
+    chips -= turn.owed
+  }
 }
