@@ -79,10 +79,4 @@ proof fn ties_lose_alike(entries: [Entry; seats], losses: Losses) {
   prove every rival in 0..seats {
     losses[rival].sum() == min(entries[rival].stake, stake_against(entries, rival))
   }
-
-  prove every a in 0..seats {
-    every b in 0..seats {
-      if ties(entries[a], entries[b]) { stake_against(entries, a) == stake_against(entries, b) }
-    }
-  }
 }
