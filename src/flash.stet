@@ -43,7 +43,7 @@ pub fn Flash.view(self, seat: Seat) -> View {
   claim result.allows(@strike)
 
   // No hint comes out before its round.
-  claim result.hints.size == @betting.round
+  claim result.hints.size == @betting.round and result.hints.is_prefix_of(@hints)
 
   View { seat, count: valley.count(seat, @strike), hints: @public_hints(), betting: @betting }
 }
