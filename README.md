@@ -50,24 +50,45 @@ You win on the `#`s. The percentages come from the map alone, so reading the bet
 
 These hold for every call that returns. Tests, not proofs, show that the game doesn't crash or hang.
 
-- All five counts and the showdown come from one strike, which no bet or hint moves. Neither your
-  count nor a hint ever rules that strike out.
-- The chips in hand and in the pot always add up to 500, and betting only moves a lookout's own
-  chips into their own stake. A refused bet changes nothing.
-- Nobody wins more from a rival than they staked themselves, and someone who dropped out wins
-  nothing. If one lookout was nearest of those who stayed in, they get every chip that they matched.
-- Everyone who's in at the showdown has matched the highest stake, or is all in.
-- A computer lookout decides from the view of their own seat. That view is the same wherever the
-  strike was, if their own count, the hints so far and the betting are the same.
+- **The strike.** All five counts and the showdown come from one strike, which no bet or hint moves.
+  Neither your count nor a hint ever rules it out. There's no showdown until the betting is over.
+- **The deal.** Each flash takes up the random numbers where the last left off, and no bet affects
+  its strike or hints. That strikes are spread evenly is only tested.
+- **The hints.** Each has a new question and a new landmark, and rules out at least a fifth of the
+  places that were left. Which question is asked gives away nothing more about the strike.
+- **The chips.** Those in hand and in the pot always add up to 500. A move only takes the mover's
+  own chips into their own stake, and never more than they have. A refused bet changes nothing.
+- **The bets.** A raise is at least the ante and the round's largest so far, unless it's all in, and
+  it's accepted whenever it's within its limits. Everyone who's in at the showdown has matched the
+  highest stake, or is all in. The order of turns and the exact price of a call are only tested.
+- **The pot.** Nobody wins more from a rival than they staked themselves, and someone who dropped
+  out gets nothing back. Each lookout who's in gets the part of every stake that they matched and no
+  nearer one who's in did, which they only share in a tie. Those who tie with equal stakes get the
+  same to within one chip. Their shares when the stakes differ, and odd chips, are only tested.
+- **The rivals.** A rival's move depends only on their own count, the hints so far, the betting and
+  their own random numbers, which no other rival's turn touches. The move that's played is the one
+  that they decided on. That those numbers aren't the strike's or another rival's is only tested.
+- **Your side.** During a flash, the ring is drawn from your own count and the hints so far, and
+  your move is the one that your line was read as. The drawing and the reading are only tested.
+- **The seed.** Its line is printed after the game. That no earlier line gives it away is only
+  tested.
 
-## What's only tested, or checked as it runs
+## What's only tested
 
-- Tested: that counts follow the speed of sound, that each hill is nearest to a fifth of the valley,
-  and that a hint's wording is true.
-- Tested: who gets side pots and split pots, against a model of poker's rules.
-- Tested: that the rivals make only legal bets, bluff, and beat players who ignore the map.
-- Tested: the maps, the commands and the printed results.
-- Checked as it runs: that nobody's chips go below zero, and that there's no showdown until the
-  betting is over.
+- That counts follow the speed of sound, and that a hint's wording is true, at every point of the
+  valley. The proofs take a count, a distance and a hint's answer as the code works them out.
+- That each hill is nearest to a fifth of the valley, and that lightning is equally likely at each
+  point, by counting 345,600 strikes.
+- The turns, prices and limits, against a plain model of the betting, and the payouts, against a
+  model of poker's side pots.
+- That nothing printed before the showdown tells you more than your count, the hints and the bets,
+  by comparing 600 flashes line by line.
+- That the rivals make only legal bets, bluff, and beat players who ignore the map.
+- The maps, the commands, the rising ante, how a game ends and the printed results.
+
+## What's checked as it runs
+
+- A rival's bet goes through the same limits as yours, and an illegal one would stop the game.
+- So would having no question left to ask for a hint. A test tries every first hint.
 
 NOTES.md has the finer rules.
