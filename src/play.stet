@@ -1,5 +1,4 @@
 // The conversation with the player, in whole lines.
-import arrays
 import io
 import random { Rng }
 import system
@@ -35,10 +34,9 @@ const rules = """
 type Session { game: Game, whims: [Rng; seats], has_quit: Bool = false }
 
 fn Session.new(length: FlashNumber, seed: u64) -> Session {
-  Session {
-    game: Game(length, random.stream(seed, 0)),
-    whims: arrays.map(valley.everyone, seat => random.stream(seed, 1 + seat)),
-  }
+  var whims = [random.new(seed); seats]
+  for seat in 0..seats { whims[seat] = random.stream(seed, 1 + seat) }
+  Session { game: Game(length, random.stream(seed, 0)), whims }
 }
 
 pub fn run(length: FlashNumber, seed: u64) {
