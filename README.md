@@ -70,8 +70,8 @@ These hold for every call that returns. Tests, not proofs, show that the game do
   that they decided on. That those numbers aren't the strike's or another rival's is only tested.
 - **Your side.** During a flash, the ring is drawn from your own count and the hints so far, and
   your move is the one that your line was read as. The drawing and the reading are only tested.
-- **The seed.** Its line is printed after the game. That no earlier line gives it away is only
-  tested.
+- **The seed.** Its line isn't printed until the game is over. That no earlier line gives it away is
+  only tested.
 
 ## What's only tested
 
