@@ -25,18 +25,33 @@ test "a storm has a showdown for each flash, and its seed repeats it" with scena
   })
 }
 
+fn printed_seed(text: Str) -> u64 {
+  text.words().last()?.trim_suffix(".").to_u64() else panic("no seed")
+}
+
 test "the seed is only printed in the last line" with scenarios {
   arguments = each("--seed 987654321 --flashes 2", "--flashes 2")
   with_game(() => {
     text = transcript(arguments, "help\nmap\nwhat\ndrop\nhelp\n\ndrop\n")
     expect text.count("--- Showdown ---") == 2
-    seed = (text.words().last() else "").trim_suffix(".")
-    expect text.ends_with("--seed {seed}.\n") and text.count(seed) == 1
+    seed = printed_seed(text)
+    expect text.ends_with("--seed {seed}.\n") and text.count("{seed}") == 1
   })
 }
 
 test "a game without a seed has a new storm" with scenarios {
   with_game(() => { expect transcript("", "") != transcript("", "") })
+}
+
+// With few seeds, a player could try them all against the showdowns so far, and see what's to come.
+test "a game without a seed picks all 64 bits of one at random" with scenarios {
+  with_game(() => {
+    seeds = List.filled_by(40, _ => printed_seed(transcript("", "")))
+    expect Set.of(seeds).size == seeds.size
+    for bit in 0..64 {
+      expect Set.of(seeds.map(seed => (seed >> bit) & 1)).size == 2
+    }
+  })
 }
 
 // This would catch the seed in any form, and anything else that tells one strike from another.
