@@ -34,3 +34,4 @@
 - The game ends after the last flash, or when the player has no chips or all of them.
 - Quitting in mid-flash drops out, and the others finish it. The end of the input counts as quitting.
 - A seed fixes the strikes and hints, however anyone bets. It's only printed once the game is over.
+  Without `--seed` it's any 64-bit number, so that there are too many to try against the showdowns.

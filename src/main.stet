@@ -19,7 +19,9 @@ claim before play.Session.play_storm(_) { play.print_seed never called and io.re
 
 fn main() -> u8 {
   options = cli.read<Options>("lightning") catch e { return cli.report(e) }
-  seed = options.seed else u64(Random.below(1_000_000_000))
+
+  // The showdowns give the seed away to anyone who can try them all, so it needs all of its bits.
+  seed = options.seed else Random.bytes(8).load_le64(0)
   play.run(options.flashes, seed) catch e { return io.report(1, "lightning: {e}") }
   0
 }

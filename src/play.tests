@@ -113,6 +113,11 @@ test "the weather and each seat have random numbers of their own" (seed: u64) {
   expect Set.of(storms).size == seats + 1
 }
 
+test "each bit of the seed changes the storm" (seed: u64) {
+  seeds = [seed] + List.filled_by(64, bit => seed ^ (u64(1) << bit))
+  expect Set.of(seeds.map(other => strikes(Session(6, other).game))).size == seeds.size
+}
+
 // Plays a whole storm on this input, and returns the session as it ended.
 fn played_storm(length: FlashNumber, seed: u64, input: Str) -> Session {
   Stdin.input = copy input.bytes
