@@ -1,5 +1,6 @@
 import ./betting { Betting }
 import ./flash { Flash }
+import ./hints { Hint }
 import ./pot { Chips }
 import ./valley { Count, Seat, seats }
 
@@ -31,6 +32,27 @@ test "everyone sometimes bluffs with a sure loser, Cal most and Ivo least" {
 
 test "nobody drops out when it's free to stay" {
   expect not each(Rival.all).decisions(view_after(20, [:call, :call, :call, :call])).has(:drop)
+}
+
+// Ivo owes 34. Rosa may be nearer, but he's sure to beat you, and so to win a side pot of 62.
+test "nobody drops out of a side pot that's sure to pay for the call" {
+  var betting = Betting([98, 113, 0, 222, 67], ante: 4, opener: 1)
+  for action in [Action.raise(11), :call, :call, :raise(49), :drop, :call, :raise(3), :raise(31)] {
+    betting.act(action)
+  }
+
+  expect not each(Rival.all).decisions(View { seat: 3, count: 4, hints: [], betting }).has(:drop)
+}
+
+// Cal owes 6. Even if Rosa was scared off, he'd lose that to Ivo, who's all in and surely nearer.
+test "nobody bluffs for a pot that an all-in lookout is sure to win" {
+  var betting = Betting([194, 0, 88, 12, 206], ante: 6, opener: 3)
+  for _ in 0..4 { betting.act(:call) }
+  betting.next_round()
+  for action in [Action.raise(6), :call, :drop] { betting.act(action) }
+  hint = Hint { question: :north_of, landmark: :quarry, answer: true }
+  view = View { seat: 2, count: 14, hints: [hint], betting }
+  expect each(Rival.all).decisions(view).all(action => action is :drop)
 }
 
 // Ways to play without looking at the map.
