@@ -1,8 +1,8 @@
 import ./betting { Betting }
 import ./flash { Flash }
 import ./hints { Hint }
-import ./pot { Chips }
-import ./valley { Count, Seat, seats }
+import ./pot { Chips, Entry }
+import ./valley { Count, Point, Seat, seats }
 
 // The view of seat 0, which is last to act.
 fn view_after(count: Count, actions: [Action]) -> View {
@@ -53,6 +53,87 @@ test "nobody bluffs for a pot that an all-in lookout is sure to win" {
   hint = Hint { question: :north_of, landmark: :quarry, answer: true }
   view = View { seat: 2, count: 14, hints: [hint], betting }
   expect each(Rival.all).decisions(view).all(action => action is :drop)
+}
+
+fn played(take betting: Betting, action: Action) -> Betting {
+  betting.act(action)
+  betting
+}
+
+// Each way that the round could end, if all the others give one of these replies.
+fn endings(betting: Betting, replies: [Action]) -> List<Betting> {
+  if betting.turn() is none { return [betting] }
+  replies.flat_map(reply => endings(played(betting, reply), replies))
+}
+
+// How many more chips the real pot would leave a lookout than they have in hand now.
+fn profit(view: View, ending: Betting, strike: Point) -> Int {
+  var entries = [Entry { stake: 0, is_in: false, distance: 0 }; seats]
+  for seat, player in ending.players {
+    distance = valley.squared_steps(valley.hills[seat], strike)
+    entries[seat] = Entry { stake: player.stake, is_in: player.is_in, distance }
+  }
+
+  view.betting.players[view.seat].stake + pot.net_gain(pot.settle(entries), view.seat)
+}
+
+// Returns whether the profit of an action passes a test, wherever the strike was on the lookout's
+// ring, and whichever of the replies the others give.
+fn is_sure(view: View, action: Action, replies: [Action], passes: fn(Int) -> Bool) -> Bool {
+  ends = endings(played(view.betting, action), replies)
+  view.ring().all(strike => ends.all(ending => passes(profit(view, ending, strike))))
+}
+
+// The turns with a bet to answer, in a flash with uneven stacks and random betting.
+fn turns_facing_a_bet(seed: Int) -> List<View> {
+  var rng = random.new(seed), chips: [Chips; seats] = [0; seats], views = List<View>()
+  for edit held in chips {
+    held = rng.between(1, if rng.chance(0.3) { 10 } else { 100 })
+  }
+
+  var flash = Flash(Betting(chips, 2, opener: rng.below(seats)), edit rng)
+  while not flash.betting.is_over() {
+    seat = flash.betting.turn() else {
+      _ = flash.next_round()
+      continue
+    }
+
+    if flash.betting.owed(seat) > 0 { views.push(flash.view(seat)) }
+    if rng.chance(0.3) and flash.betting.raise_limits(seat) is some((least, most)) {
+      flash.act(:raise(rng.between(least, min(4 * least, most))))
+    } else {
+      flash.act(if rng.chance(0.2) { :drop } else { :call })
+    }
+  }
+
+  views
+}
+
+test "whatever the stacks, nobody passes up a sure profit or plays for a sure loss" {
+  set_time_limit(120s)
+  var whims = random.new(1), profits = 0, losses = 0, idle_bluffs = 0
+  for seed in 0..1000 {
+    for view in turns_facing_a_bet(seed) {
+      if is_sure(view, :call, [:call, :drop], chips => chips > 0) {
+        expect Rival.all.all(rival => rival.decide(view, edit whims) is not :drop)
+        profits += 1
+      }
+
+      if is_sure(view, :call, [:call, :drop], chips => chips < 0) {
+        expect Rival.all.all(rival => rival.decide(view, edit whims) is not :call)
+        losses += 1
+      }
+
+      // A raise has to have some hope of paying if it scares off everyone who can drop out.
+      if view.betting.raise_limits(view.seat) is some((least, _))
+          and is_sure(view, :raise(least), [:drop], chips => chips < 0) {
+        for _ in 0..20 { expect Rival.cal.decide(view, edit whims) is not :raise(_) }
+        idle_bluffs += 1
+      }
+    }
+  }
+
+  expect profits > 100 and losses > 100 and idle_bluffs > 20
 }
 
 // Ways to play without looking at the map.
