@@ -26,6 +26,8 @@
   Even a short all-in raise lets the others raise again. Nobody can raise if every rival is all in.
 - Chips that nobody matched go back. In a split pot, an odd chip goes to whoever has won least from
   that flash, and then to the first seat clockwise, starting with the player's.
+- A rival weighs each side pot. They never drop out of a sure profit or call for a sure loss, and
+  only bluff if they'd expect to gain once everyone who isn't all in had dropped out.
 - Each hint has a new question and a new landmark, and rules out at least a fifth of the places that
   the hints so far had left. It may still miss your ring.
 - Every showdown shows the count of everyone who was dealt in, even if all but one dropped out.

@@ -83,7 +83,8 @@ These hold for every call that returns. Tests, not proofs, show that the game do
   model of poker's side pots.
 - That nothing printed before the showdown tells you more than your count, the hints and the bets,
   by comparing 600 flashes line by line.
-- That the rivals make only legal bets, bluff, and beat players who ignore the map.
+- That the rivals make only legal bets, bluff, and beat players who ignore the map. That they don't
+  drop out of a sure profit or play for a sure loss, side pots included, in 1,000 flashes.
 - The maps, the commands, the rising ante, how a game ends and the printed results.
 
 ## What's checked as it runs

@@ -13,7 +13,12 @@ type ByCount = [F64; longest_count + 1]
 pub data Odds {
   chance: F64,      // This is the lookout's chance of being the nearest who's still in.
   appearance: F64,  // This is the same, as it seems to someone who doesn't know their count.
+  call: Payout,     // This is what they'd be paid after a call, if nobody else dropped out.
+  bluff: Payout,    // This is the same if everyone dropped out who isn't all in.
 }
+
+// The chips that a lookout would be paid from the pot as it stands, over the places on their ring.
+pub data Payout { least: F64, expected: F64, most: F64 }
 
 pub fn weigh(view: View) -> Odds {
   open = hints.places_allowed(view.hints)
@@ -21,20 +26,67 @@ pub fn weigh(view: View) -> Odds {
     if seat == view.seat { [1.0; longest_count + 1] } else { read_rival(view, seat, open) }
   })
 
-  Odds { chance: chance(view, view.ring(), evidence), appearance: chance(view, open, evidence) }
+  ring = view.ring()
+  still_in = view.betting.still_in()
+  unscared = still_in.filter(seat => seat == view.seat or view.betting.players[seat].is_all_in())
+  Odds {
+    chance: average(ring, evidence, place => valley.share(view.seat, still_in, place)),
+    appearance: average(open, evidence, place => valley.share(view.seat, still_in, place)),
+    call: payout(view.seat, pots_after_call(view, still_in), ring, evidence),
+    bluff: payout(view.seat, pots_after_call(view, unscared), ring, evidence),
+  }
 }
 
-fn chance(view: View, places: [Point], evidence: [ByCount]) -> F64 {
-  still_in = view.betting.still_in()
-  var won = 0.0, total = 0.0
+// Each place counts for as much as it explains the betting.
+fn average(places: [Point], evidence: [ByCount], value: fn(Point) -> F64) -> F64 {
+  var sum = 0.0, total = 0.0
   for place in places {
     var weight = 1.0
     for seat in 0..seats { weight *= evidence[seat][valley.count(seat, place)] }
-    won += weight * valley.share(view.seat, still_in, place)
+    sum += weight * value(place)
     total += weight
   }
 
-  won / total
+  sum / total
+}
+
+data Pot { chips: Int, contenders: List<Seat> }
+
+// The main pot and the side pots that the lookout's call would put them in, if just these lookouts
+// stayed in. Each of those contends for as much of every stake as they could match.
+fn pots_after_call(view: View, still_in: [Seat]) -> List<Pot> {
+  reach = view.betting.players.map(player => player.chips + player.stake)
+  var stakes = view.betting.players.map(player => Int(player.stake))
+  stakes[view.seat] += view.betting.owed(view.seat)
+  var pots = List<Pot>(), floor = 0
+  for level in still_in.map(seat => min(reach[seat], stakes[view.seat])).sorted() {
+    if level == floor { continue }
+    chips = stakes.sum(stake => stake.clamp(floor, level) - floor)
+    pots.push(Pot { chips, contenders: still_in.filter(seat => reach[seat] >= level) })
+    floor = level
+  }
+
+  pots
+}
+
+fn payout(seat: Seat, pots: [Pot], ring: [Point], evidence: [ByCount]) -> Payout {
+  var least = F64.infinity(), most = 0.0
+  for place in ring {
+    chips = chips_won(seat, pots, place)
+    least = min(least, chips)
+    most = max(most, chips)
+  }
+
+  Payout { least, expected: average(ring, evidence, place => chips_won(seat, pots, place)), most }
+}
+
+fn chips_won(seat: Seat, pots: [Pot], strike: Point) -> F64 {
+  var chips = 0.0
+  for pot in pots {
+    chips += F64(pot.chips) * valley.share(seat, pot.contenders, strike)
+  }
+
+  chips
 }
 
 // Returns how well each count would explain the rival's moves, where 1 is the average over the open

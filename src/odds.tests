@@ -42,6 +42,17 @@ test "a hint that points toward the lookout's hill helps, and one that points aw
   expect weigh(north).chance == 0.0
 }
 
+test "a payout counts each side pot, and leaves out what the lookout can't match" {
+  var betting = Betting([40, 10, 100, 100, 100], ante: 2, opener: 1)
+  for action in [Action.raise(8), :raise(50), :drop, :drop] { betting.act(action) }
+
+  // The main pot is 34. Seat 0 and Cal also have a side pot of 60, and the rest of Cal's goes back.
+  weighed = weigh(View { seat: 0, count: 9, hints: [], betting })
+  expect (weighed.call.least, weighed.call.most) == (0.0, 94.0)
+  expect (weighed.bluff.least, weighed.bluff.most) == (60.0, 94.0)
+  expect 94.0 * weighed.chance < weighed.call.expected < weighed.bluff.expected < 94.0
+}
+
 test "the longest war of raises still leaves a chance that makes sense" {
   var betting = Betting([250, 250, 0, 0, 0], ante: 2, opener: 0)
   while betting.turn() is some(seat) and betting.raise_limits(seat) is some((least, _)) {
