@@ -55,6 +55,17 @@ test "nobody bluffs for a pot that an all-in lookout is sure to win" {
   expect each(Rival.all).decisions(view).all(action => action is :drop)
 }
 
+fn callers_for_50(least: F64, expected: F64, most: F64) -> List<Rival> {
+  Rival.all.filter(rival => rival.is_worth_calling(50.0, Payout { least, expected, most }))
+}
+
+test "caution decides a close call, but not one that's sure to gain or to lose" {
+  expect callers_for_50(0.0, 55.0, 100.0) == [:ada, :cal, :rosa]
+  expect callers_for_50(0.0, 35.0, 100.0) == [:rosa]
+  expect callers_for_50(51.0, 51.0, 51.0) == Rival.all
+  expect callers_for_50(49.0, 49.0, 49.0).is_empty()
+}
+
 fn played(take betting: Betting, action: Action) -> Betting {
   betting.act(action)
   betting
