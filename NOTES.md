@@ -6,6 +6,13 @@
 - **What if the nearest lookout dropped out?** Then the nearest of those who stayed in wins, as in
   poker. Otherwise a bluff could never pay.
 - **How many of the five are people?** One is, and the computer plays the other four.
+- **Should a mistyped `quit` between flashes deal another?** Any line but `quit` or `help` does,
+  even `exit` or `map`, so leaving then costs an ante. It could ask again unless the line is empty.
+- **Should the map show every place on the ring?** A mark covers two places and names one winner,
+  and hills and landmarks are drawn on top. So about one map in a hundred has no mark for someone
+  with a small chance, though the table is right. A map twice as tall would show more.
+- **Is a storm's length part of "this storm"?** The last line gives only `--seed`, so a replay has
+  15 flashes unless `--flashes` is given again. The line could give both.
 
 ## Rules that must always hold
 1. All five counts come from one strike, which is fixed before the first bet and never moves.
@@ -34,6 +41,7 @@
 - `check` is refused when there's a bet to answer, and `call` with nothing owed is a check. `fold`
   means `drop`, and `k`, `c`, `b`, `r`, `d`, `m`, `h` and `q` are short for the commands.
 - The game ends after the last flash, or when the player has no chips or all of them.
-- Quitting in mid-flash drops out, and the others finish it. The end of the input counts as quitting.
+- Quitting in mid-flash drops out, and the others finish it. The end of the input counts as
+  quitting.
 - A seed fixes the strikes and hints, however anyone bets. It's only printed once the game is over.
   Without `--seed` it's any 64-bit number, so that there are too many to try against the showdowns.

@@ -44,7 +44,8 @@ Lightning! You count 11 seconds, and then comes a long roll of thunder.
 Pot 22, you have 98, 6 to call. Your move: call, raise 6-92 or drop?
 ```
 
-You win on the `#`s. The percentages come from the map alone, so reading the bets is up to you.
+You win on the `#`s. A mark covers two places and names one winner, so go by the percentages when
+it's close. They come from the map alone, so reading the bets is up to you.
 
 ## What's proved
 
@@ -55,7 +56,8 @@ These hold for every call that returns. Tests, not proofs, show that the game do
 - **The deal.** Each flash takes up the random numbers where the last left off, and no bet affects
   its strike or hints. That strikes are spread evenly is only tested.
 - **The hints.** Each has a new question and a new landmark, and rules out at least a fifth of the
-  places that were left. Which question is asked gives away nothing more about the strike.
+  places that were left in the valley, though maybe none of your ring. Which question is asked gives
+  away nothing more about the strike.
 - **The chips.** Those in hand and in the pot always add up to 500. A move only takes the mover's
   own chips into their own stake, and never more than they have. A refused bet changes nothing.
 - **The bets.** A raise is at least the ante and the round's largest so far, unless it's all in, and
@@ -70,8 +72,9 @@ These hold for every call that returns. Tests, not proofs, show that the game do
   that they decided on. That those numbers aren't the strike's or another rival's is only tested.
 - **Your side.** During a flash, the ring is drawn from your own count and the hints so far, and
   your move is the one that your line was read as. The drawing and the reading are only tested.
-- **The seed.** Its line isn't printed until the game is over. That no earlier line gives it away is
-  only tested.
+- **The seed.** Its line isn't printed until the game is over. That no earlier line shows it, and
+  that a new game has too many seeds to try them all, are only tested. The random numbers aren't
+  cryptographic, and a short `--seed` of your own can be worked out from a few showdowns.
 
 ## What's only tested
 
