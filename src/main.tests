@@ -112,6 +112,32 @@ test "mistakes, the map and help cost nothing, and change nothing" with scenario
   })
 }
 
+const question = "Press Enter for the next flash, or type quit.\n"
+const refusal = "Nothing was dealt. Press Enter alone to go on, or type quit.\n"
+
+// Each lookout's name and chips, as in "Ivo 114, You 98".
+fn standings(text: Str) -> Text {
+  text.lines().last_items(6)[..5].map(line => line.words().list()[1..3].join(" ")).join(", ")
+}
+
+test "trying to leave between flashes costs no ante" with scenarios {
+  (input, refusals) = each(("drop\nexit\nqiut\nmap\nno\ndrop\nquit\n", 5), ("drop\nexit\n", 1))
+  with_game(() => {
+    text = transcript("--seed 7 --flashes 3", input)
+    expect standings(text) == "Ivo 114, You 98, Ada 98, Cal 98, Rosa 92"
+    expect text.count(refusal) == refusals and text.count(question) == refusals + 1
+    expect not text.contains("Flash 2")
+  })
+}
+
+test "a blank line deals the next flash, even after a refusal" with scenarios {
+  with_game(() => {
+    text = transcript("--seed 7 --flashes 3", "drop\nexit\n\ndrop\n   \ndrop\n")
+    expect text.count(refusal) == 1 and text.count("--- Showdown ---") == 3
+    expect standings(text) == "Cal 109, Ivo 105, Rosa 98, You 94, Ada 94"
+  })
+}
+
 table Line    | text: Str {
   check       | "check"
   call        | "call"
