@@ -54,6 +54,15 @@ fn Session.play_storm(edit self) {
   // No new game starts in mid-storm, so the chips and the weather carry on from flash to flash.
   claim never uses Game.new
 
+  // Each further ante needs an answer of its own, given once the flash before it was over.
+  claim before wants_another() {
+    Session.play_flash.calls.size == Game.next_flash.calls.size + 1
+  }
+
+  claim before Game.next_flash(_) {
+    last wants_another returned true and wants_another.calls.size == Game.next_flash.calls.size + 1
+  }
+
   Console.print("CLOSEST TO THE LIGHTNING\n\n{rules}")
   @play_flash()
   while @game.ending(you) is none and not @has_quit and wants_another() {
@@ -209,6 +218,12 @@ fn Session.obey(edit self, line: Str) -> Bool {
 }
 
 fn wants_another() -> Bool {
+  // A blank line means yes, and nothing else does.
+  claim if succeeds {
+    last io.read_stdin_line returned typed
+      and result == (typed is some(line) and line.utf8_lossy().is_blank())
+  }
+
   loop {
     match ask("\nPress Enter for the next flash, or type quit.").trim().lower_ascii() {
       "quit" | "q" => return false
