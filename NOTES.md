@@ -6,8 +6,6 @@
 - **What if the nearest lookout dropped out?** Then the nearest of those who stayed in wins, as in
   poker. Otherwise a bluff could never pay.
 - **How many of the five are people?** One is, and the computer plays the other four.
-- **Should a mistyped `quit` between flashes deal another?** Any line but `quit` or `help` does,
-  even `exit` or `map`, so leaving then costs an ante. It could ask again unless the line is empty.
 - **Should the map show every place on the ring?** A mark covers two places and names one winner,
   and hills and landmarks are drawn on top. So about one map in a hundred has no mark for someone
   with a small chance, though the table is right. A map twice as tall would show more.
@@ -22,6 +20,7 @@
 5. The computer lookouts bet without knowing anyone else's count, or where the strike was.
 6. A hint never lies, and my ring always has the real strike on it.
 7. Nobody gets to the showdown without matching the highest stake or going all in.
+8. Once a flash is over, I pay no further ante until I press Enter on a blank line.
 
 ## Other rules
 - The valley is 9.6 km by 7.2 km, and lightning is equally likely at each point of a 200 m grid.
@@ -40,8 +39,11 @@
 - Every showdown shows the count of everyone who was dealt in, even if all but one dropped out.
 - `check` is refused when there's a bet to answer, and `call` with nothing owed is a check. `fold`
   means `drop`, and `k`, `c`, `b`, `r`, `d`, `m`, `h` and `q` are short for the commands.
+- Between flashes, a line that's empty or all white space, Unicode's included, deals the next one.
+  `quit`, `q`, `help`, `h` and `?` work as on a turn. Any other line is refused, and the game asks
+  again.
 - The game ends after the last flash, or when the player has no chips or all of them.
 - Quitting in mid-flash drops out, and the others finish it. The end of the input counts as
-  quitting.
+  quitting, once any unfinished line before it has been taken as entered.
 - A seed fixes the strikes and hints, however anyone bets. It's only printed once the game is over.
   Without `--seed` it's any 64-bit number, so that there are too many to try against the showdowns.

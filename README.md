@@ -13,7 +13,7 @@ and pays the pot.
     tmp/main --seed 7 --flashes 5    # the storm below
 
 Type `check`, `call`, `bet N`, `raise N` (by N, on top of the call), `all in` or `drop`. There are
-also `map`, `help` and `quit`.
+also `map`, `help` and `quit`. Between flashes, press Enter alone to go on.
 
 ```text
 Lightning! You count 11 seconds, and then comes a long roll of thunder.
@@ -55,6 +55,9 @@ These hold for every call that returns. Tests, not proofs, show that the game do
   Neither your count nor a hint ever rules it out. There's no showdown until the betting is over.
 - **The deal.** Each flash takes up the random numbers where the last left off, and no bet affects
   its strike or hints. That strikes are spread evenly is only tested.
+- **The next ante.** After a flash, the next is only dealt on a blank line that's read once it's
+  over. No other line deals, and nor does the end of the input. What's printed in reply is only
+  tested.
 - **The hints.** Each has a new question and a new landmark, and rules out at least a fifth of the
   places that were left in the valley, though maybe none of your ring. Which question is asked gives
   away nothing more about the strike.

@@ -138,6 +138,31 @@ test "a blank line deals the next flash, even after a refusal" with scenarios {
   })
 }
 
+test "any white space is a blank line" with scenarios {
+  line = each("\t", " \r", "\u{b}", "\u{a0}\u{3000}")
+  with_game(() => {
+    expect transcript("--seed 7", "drop\n{line}\n") == transcript("--seed 7", "drop\n\n")
+  })
+}
+
+test "a refusal between flashes asks again, and changes nothing else" with scenarios {
+  line = each("call", "all in", "y", " . ", "quit now", "é")
+  with_game(() => {
+    plain = transcript("--seed 7 --flashes 2", "drop\n\ncall\n")
+    expect transcript("--seed 7 --flashes 2", "drop\n{line}\n\ncall\n")
+      == plain.replace(question, "{question}{refusal}\n{question}")
+  })
+}
+
+test "help and quit aren't refused between flashes" with scenarios {
+  input = "drop\n" + each("help\n", "h\n", " ? \n") + each("QUIT\n\n", " q \n\n", "")
+  with_game(() => {
+    text = transcript("--seed 7", input)
+    expect text.count("Cal is brazen") == 2 and text.count(question) == 2
+    expect not text.contains(refusal) and not text.contains("Flash 2")
+  })
+}
+
 table Line    | text: Str {
   check       | "check"
   call        | "call"
@@ -150,7 +175,8 @@ table Line    | text: Str {
 
 test "whatever is typed, the game ends with 500 chips" (seed: u64, lines: List<Line>)
     with scenarios {
-  input = lines.map(line => line.text).join("\n")
+  // With a blank line after each, the game is sure to get past the question between flashes.
+  input = lines.map(line => line.text).join(each("\n", "\n\n"))
   with_game(() => {
     expect final_chips(transcript("--seed {seed} --flashes 3", input)) == 500
   })

@@ -225,10 +225,12 @@ fn wants_another() -> Bool {
   }
 
   loop {
-    match ask("\nPress Enter for the next flash, or type quit.").trim().lower_ascii() {
+    line = ask("\nPress Enter for the next flash, or type quit.")
+    if line.is_blank() { return true }
+    match line.trim().lower_ascii() {
       "quit" | "q" => return false
       "help" | "h" | "?" => Console.print(rules)
-      else => return true
+      else => Console.print("Nothing was dealt. Press Enter alone to go on, or type quit.")
     }
   }
 }

@@ -129,7 +129,7 @@ fn played_storm(length: FlashNumber, seed: u64, input: Str) -> Session {
 
 test "quitting ends the storm, in a flash or after it, whatever is typed next" {
   input = each("", "drop\n") + each("quit\n", "q\n")
-  expect played_storm(5, seed: 7, input + "drop\n".repeat(20)).game.number == 1
+  expect played_storm(5, seed: 7, input + "\ndrop\n".repeat(20)).game.number == 1
 }
 
 fn has_ended_with(reason: Str, chips: [Chips; seats]) -> Bool {
@@ -141,7 +141,7 @@ const broke = "You're out of chips, and it's a long, wet walk home."
 test "the storm ends after its last flash, or when the player is broke, with the real standings" {
   var early_ends = 0
   for seed in 0..20 {
-    game = played_storm(6, u64(seed), "all in\n".repeat(100)).game
+    game = played_storm(6, u64(seed), "all in\n\n".repeat(100)).game
     chips = game.flash.showdown().chips
     expect game.number == 6 or chips[you] == 0
     expect has_ended_with(if chips[you] == 0 { broke } else { "The storm has passed." }, chips)

@@ -2,19 +2,28 @@
 # Plays the built program, $PROGRAM, through a pipe.
 set -e
 
-yes drop | "$PROGRAM" --seed 7 > out
+# Types a move and then a blank line, over and over. Each is refused where the other is wanted.
+always() { yes "$1
+"; }
+
+always drop | "$PROGRAM" --seed 7 > out
 [ "$(grep -c -e '--- Showdown ---' out)" = 15 ]
 grep -q 'The storm has passed' out
 
 # A game without a seed prints the one that repeats it.
-yes call | "$PROGRAM" > first
+always call | "$PROGRAM" > first
 seed=$(sed -n 's/.*--seed \([0-9]*\)\.$/\1/p' first)
-yes call | "$PROGRAM" --seed "$seed" | cmp - first
+always call | "$PROGRAM" --seed "$seed" | cmp - first
 
 # The rising ante ends even the longest storm.
-yes drop | "$PROGRAM" --seed 18446744073709551615 --flashes 9223372036854775807 > out
+always drop | "$PROGRAM" --seed 18446744073709551615 --flashes 9223372036854775807 > out
 grep -q "You're out of chips" out
 
 # A huge line that isn't text is just another mistake.
 head -c 1000000 /dev/zero | LC_ALL=C tr '\0' '\377' | "$PROGRAM" --seed 7 > out
 grep -q "I don't know that one" out
+
+# Between flashes, it deals nothing.
+{ echo drop; head -c 1000000 /dev/zero | LC_ALL=C tr '\0' '\377'; } | "$PROGRAM" --seed 7 > out
+[ "$(grep -c '^=== Flash' out)" = 1 ]
+grep -q 'Nothing was dealt' out
