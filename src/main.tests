@@ -39,6 +39,22 @@ test "the seed is only printed in the last line" with scenarios {
   })
 }
 
+test "the last line gives a storm's length, even if the game ended early" with scenarios {
+  input = each("drop\nexit\nqiut\nmap\nno\ndrop\nquit\n", "drop\nexit\n", "drop\n\n".repeat(3))
+  with_game(() => {
+    expect transcript("--seed 7 --flashes 3", input)
+      .ends_with("\nTo play this storm again, use --seed 7 --flashes 3.\n")
+  })
+}
+
+test "the last line leaves out a length of 15" with scenarios {
+  with_game(() => {
+    text = transcript("--seed 7", "drop\nhelp\nQUIT\n")
+    expect text.ends_with("\nTo play this storm again, use --seed 7.\n")
+    expect transcript("--seed 7 --flashes 15", "drop\nhelp\nQUIT\n") == text
+  })
+}
+
 test "a game without a seed has a new storm" with scenarios {
   with_game(() => { expect transcript("", "") != transcript("", "") })
 }
