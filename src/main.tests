@@ -198,6 +198,30 @@ test "whatever is typed, the game ends with 500 chips" (seed: u64, lines: List<L
   })
 }
 
+fn replay_options(text: Str) -> Text {
+  options =
+    text.lines().last()?.strip_prefix("To play this storm again, use ") else panic("no line")
+  options.trim_suffix(".")
+}
+
+// The lengths are on both sides of the usual 15.
+type Length = Int where 1 <= it <= 20
+
+test "the last line's options and the same typed lines play the same game again" (
+  seed: u64?,
+  length: Length?,
+  lines: List<Line>,
+) with scenarios {
+  var options = List<Text>()
+  if seed is some(number) { options.push("--seed {number}") }
+  if length is some(number) { options.push("--flashes {number}") }
+  input = lines.map(line => "{line.text}\n\n").join("")
+  with_game(() => {
+    text = transcript(options.join(" "), input)
+    expect transcript(replay_options(text), input) == text
+  })
+}
+
 test "a bad option is refused" with scenarios {
   arguments = each("--flashes 0", "--seed -1", "--seed x", "extra")
   with_game(() => {
