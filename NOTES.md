@@ -9,8 +9,6 @@
 - **Should the map show every place on the ring?** A mark covers two places and names one winner,
   and hills and landmarks are drawn on top. So about one map in a hundred has no mark for someone
   with a small chance, though the table is right. A map twice as tall would show more.
-- **Is a storm's length part of "this storm"?** The last line gives only `--seed`, so a replay has
-  15 flashes unless `--flashes` is given again. The line could give both.
 
 ## Rules that must always hold
 1. All five counts come from one strike, which is fixed before the first bet and never moves.
@@ -21,6 +19,7 @@
 6. A hint never lies, and my ring always has the real strike on it.
 7. Nobody gets to the showdown without matching the highest stake or going all in.
 8. Once a flash is over, I pay no further ante until I press Enter on a blank line.
+9. The options in the last line, with the same typed lines, play the same game again, word for word.
 
 ## Other rules
 - The valley is 9.6 km by 7.2 km, and lightning is equally likely at each point of a 200 m grid.
@@ -47,3 +46,5 @@
   quitting, once any unfinished line before it has been taken as entered.
 - A seed fixes the strikes and hints, however anyone bets. It's only printed once the game is over.
   Without `--seed` it's any 64-bit number, so that there are too many to try against the showdowns.
+- The last line gives `--flashes` after the seed whenever the storm's length isn't 15, even if the
+  game ended early.

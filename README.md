@@ -91,6 +91,7 @@ These hold for every call that returns. Tests, not proofs, show that the game do
   by comparing 600 flashes line by line.
 - That the rivals make only legal bets, bluff, and beat players who ignore the map. That they don't
   drop out of a sure profit or play for a sure loss, side pots included, in 1,000 flashes.
+- That the options in the last line, with the same typed lines, play the same game again.
 - The maps, the commands, the rising ante, how a game ends and the printed results.
 
 ## What's checked as it runs

@@ -8,6 +8,8 @@ import ./valley { Seat, seats }
 
 pub type FlashNumber = Int where it >= 1
 
+pub const usual_length: FlashNumber = 15
+
 pub type Game {
   pub readonly flash: Flash,
   pub readonly number: FlashNumber = 1,

@@ -19,14 +19,20 @@ test "a storm has a showdown for each flash, and its seed repeats it" with scena
     input = "drop\n\n".repeat(3)
     text = transcript("--seed 7 --flashes 3", input)
     expect text.count("--- Showdown ---") == 3 and text.count("* the strike") == 3
-    expect text.contains("The storm has passed.") and text.ends_with("--seed 7.\n")
+    expect text.contains("The storm has passed.") and text.ends_with("--seed 7 --flashes 3.\n")
     expect transcript("--seed 7 --flashes 3", input) == text
     expect transcript("--seed 8 --flashes 3", input).replace("seed 8", "seed 7") != text
   })
 }
 
+fn replay_options(text: Str) -> Text {
+  options =
+    text.lines().last()?.strip_prefix("To play this storm again, use ") else panic("no line")
+  options.trim_suffix(".")
+}
+
 fn printed_seed(text: Str) -> u64 {
-  text.words().last()?.trim_suffix(".").to_u64() else panic("no seed")
+  replay_options(text).words().get(1)?.to_u64() else panic("no seed")
 }
 
 test "the seed is only printed in the last line" with scenarios {
@@ -35,7 +41,7 @@ test "the seed is only printed in the last line" with scenarios {
     text = transcript(arguments, "help\nmap\nwhat\ndrop\nhelp\n\ndrop\n")
     expect text.count("--- Showdown ---") == 2
     seed = printed_seed(text)
-    expect text.ends_with("--seed {seed}.\n") and text.count("{seed}") == 1
+    expect text.ends_with("--seed {seed} --flashes 2.\n") and text.count("{seed}") == 1
   })
 }
 
@@ -52,6 +58,14 @@ test "the last line leaves out a length of 15" with scenarios {
     text = transcript("--seed 7", "drop\nhelp\nQUIT\n")
     expect text.ends_with("\nTo play this storm again, use --seed 7.\n")
     expect transcript("--seed 7 --flashes 15", "drop\nhelp\nQUIT\n") == text
+  })
+}
+
+test "a short storm without a seed can be played again" with scenarios {
+  with_game(() => {
+    text = transcript("--flashes 2", "drop\n\ndrop\n")
+    expect replay_options(text) == "--seed {printed_seed(text)} --flashes 2"
+    expect transcript(replay_options(text), "drop\n\ndrop\n") == text
   })
 }
 
@@ -196,12 +210,6 @@ test "whatever is typed, the game ends with 500 chips" (seed: u64, lines: List<L
   with_game(() => {
     expect final_chips(transcript("--seed {seed} --flashes 3", input)) == 500
   })
-}
-
-fn replay_options(text: Str) -> Text {
-  options =
-    text.lines().last()?.strip_prefix("To play this storm again, use ") else panic("no line")
-  options.trim_suffix(".")
 }
 
 // The lengths are on both sides of the usual 15.

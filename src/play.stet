@@ -42,11 +42,12 @@ fn Session.new(length: FlashNumber, seed: u64) -> Session {
 pub fn run(length: FlashNumber, seed: u64) {
   var session = Session(length, seed)
   session.play_storm()
-  print_seed(seed)
+  print_replay(length, seed)
 }
 
-fn print_seed(seed: u64) {
-  Console.print("To play this storm again, use --seed {seed}.")
+fn print_replay(length: FlashNumber, seed: u64) {
+  flashes = if length == game.usual_length { "" } else { " --flashes {length}" }
+  Console.print("To play this storm again, use --seed {seed}{flashes}.")
 }
 
 // The seed gives away every strike, so a Session isn't told it.

@@ -18,6 +18,7 @@ always call | "$PROGRAM" --seed "$seed" | cmp - first
 # The rising ante ends even the longest storm.
 always drop | "$PROGRAM" --seed 18446744073709551615 --flashes 9223372036854775807 > out
 grep -q "You're out of chips" out
+grep -q 'use --seed 18446744073709551615 --flashes 9223372036854775807\.$' out
 
 # A huge line that isn't text is just another mistake.
 head -c 1000000 /dev/zero | LC_ALL=C tr '\0' '\377' | "$PROGRAM" --seed 7 > out
