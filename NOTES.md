@@ -20,6 +20,7 @@
 7. Nobody gets to the showdown without matching the highest stake or going all in.
 8. Once a flash is over, I pay no further ante until I press Enter on a blank line.
 9. The options in the last line, with the same typed lines, play the same game again, word for word.
+10. The winnings lines account for every chip that changed hands, and no others.
 
 ## Other rules
 - The valley is 9.6 km by 7.2 km, and lightning is equally likely at each point of a 200 m grid.
@@ -36,6 +37,9 @@
 - Each hint has a new question and a new landmark, and rules out at least a fifth of the places that
   the hints so far had left. It may still miss your ring.
 - Every showdown shows the count of everyone who was dealt in, even if all but one dropped out.
+- A showdown has one "wins" line for each lookout who took chips from a rival, nearest first, with
+  exactly the chips that each rival paid them. A lookout's result in the table is their own line's
+  total, less what the other lines take from them.
 - `check` is refused when there's a bet to answer, and `call` with nothing owed is a check. `fold`
   means `drop`, and `k`, `c`, `b`, `r`, `d`, `m`, `h` and `q` are short for the commands.
 - Between flashes, a line that's empty or all white space, Unicode's included, deals the next one.

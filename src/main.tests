@@ -142,6 +142,42 @@ test "mistakes, the map and help cost nothing, and change nothing" with scenario
   })
 }
 
+// The results in the last showdown's table, as in "Ada +148, You -46", and then the lines below it.
+fn last_payout(text: Str) -> Text {
+  lines = text.lines()
+  heading = lines.find_last_where(line => line.ends_with("result  chips")) else panic("no table")
+  blocks = lines[heading + 1..].split_where(line => line.is_empty()).list()
+  results = blocks[0].map(row => {
+    cells = row.words().list()
+    "{cells[0]} {cells[6]}"
+  })
+
+  "{results.join(", ")}\n{blocks[1].join("\n")}"
+}
+
+test "a lookout who wins a side pot has a line, even if they lost more than that" with scenarios {
+  with_game(() => {
+    expect last_payout(transcript("--seed 56", "call\ncall\ncall\n\ncall\ncall\nquit\n")) == """
+      Ada +148, You -46, Rosa -2, Cal -98, Ivo -2
+      Ada wins 148: 72 from you, 72 from Cal, 2 from Ivo, 2 from Rosa.
+      You win 26: 26 from Cal.
+      """
+  })
+}
+
+test "three winners have three lines, nearest first" with scenarios {
+  with_game(() => {
+    text = transcript("--seed 503", "all in\n\n".repeat(12) + "all in\nquit\n")
+    expect text.count("--- Showdown ---") == 13
+    expect last_payout(text) == """
+      Cal +54, Ada -14, Ivo +101, You -141
+      Cal wins 54: 18 from you, 18 from Ada, 18 from Ivo.
+      Ada wins 4: 2 from you, 2 from Ivo.
+      Ivo wins 121: 121 from you.
+      """
+  })
+}
+
 const question = "Press Enter for the next flash, or type quit.\n"
 const refusal = "Nothing was dealt. Press Enter alone to go on, or type quit.\n"
 

@@ -1,4 +1,4 @@
-import random
+import random { Rng }
 import ./betting { Action }
 import ./flash { Flash }
 
@@ -57,6 +57,104 @@ test "two lookouts at the same distance get their stakes back" {
     expect (end.chips == [2, 0, 0, 0, 2]) == is_tie
     if is_tie { return }
   }
+}
+
+// A winnings line, as a player would read it.
+data Win { winner: Seat, taken_from: [Int; seats] }
+
+fn seat_called(name: Str) -> Seat {
+  valley.everyone.first_where(seat => names[seat].equals_no_case_ascii(name)) else panic("no one")
+}
+
+fn read_win(line: Str) -> Win {
+  (head, some(tail)) = line.cut_text(": ") else panic("not a winnings line")
+  [winner, "win" | "wins", total] = head.words().list() else panic("no winner")
+  var taken_from = [0; seats]
+  for part in tail.trim_suffix(".").split(',') {
+    [amount, "from", payer] = part.words().list() else panic("no payer")
+    chips = amount.to_int() else panic("no amount")
+    expect chips > 0 and taken_from[seat_called(payer)] == 0
+    taken_from[seat_called(payer)] = chips
+  }
+
+  expect total.to_int() == taken_from.sum()
+  Win { winner: seat_called(winner), taken_from }
+}
+
+// Reads a printed showdown back, and compares it with the chips that were paid.
+fn checked_wins(end: Showdown) -> List<Win> {
+  blocks = showdown(end).lines().split_where(line => line.is_empty()).list()
+  [map_and_table, below] = blocks else panic("there isn't one gap, above the winnings")
+  wins = below
+    .filter(line => not line.starts_with("A dead heat") and not line.ends_with("but dropped out!"))
+    .map(line => read_win(line))
+  expect below.has("A dead heat: every stake goes back.") == wins.is_empty()
+
+  distances = wins.map(win => valley.squared_steps(valley.hills[win.winner], end.strike))
+  expect distances.is_sorted()
+  for seat, player in end.players {
+    own = wins.filter(win => win.winner == seat)
+    expect own.size <= 1
+    for rival in 0..seats {
+      expect own.sum(win => win.taken_from[rival]) == end.losses[rival][seat]
+    }
+
+    gain = own.sum(win => win.taken_from.sum()) - wins.sum(win => win.taken_from[seat])
+    expect end.chips[seat] == player.chips + player.stake + gain
+    rows = map_and_table.map(row => row.words().list()).filter(cells => cells[0] == names[seat])
+    expect rows.size == if player.stake > 0 { 1 } else { 0 }
+    for cells in rows {
+      expect cells[6].to_int() == gain and cells[7].to_int() == end.chips[seat]
+    }
+  }
+
+  wins
+}
+
+// Deals uneven stacks, some of them empty, and bets them wildly, so that side pots are common.
+fn wild_showdown(edit rng: Rng) -> Showdown {
+  var chips: [Chips; seats] = [0; seats]
+  in_play = if rng.below(2) == 0 { pot.all_chips } else { 2 + rng.below(30) }
+  cuts = ([0, in_play] + List.filled_by(seats - 1, _ => rng.below(in_play + 1))).sorted()
+  for seat in 0..seats { chips[seat] = cuts[seat + 1] - cuts[seat] }
+
+  var flash = Flash(Betting(chips, ante: 2, opener: rng.below(seats)), edit rng)
+  while not flash.betting.is_over() {
+    seat = flash.betting.turn() else {
+      _ = flash.next_round()
+      continue
+    }
+
+    flash.act(match (rng.below(8), flash.betting.raise_limits(seat)) {
+      (0, _) => :drop
+      (1, some((least, _))) => :raise(least)
+      (2..=4, some((_, most))) => :raise(most)
+      else => :call
+    })
+  }
+
+  flash.showdown()
+}
+
+test "the winnings lines account for every chip that changed hands, and no others" (seed: u32) {
+  var rng = random.new(seed)
+  _ = checked_wins(wild_showdown(edit rng))
+}
+
+test "the winnings lines are right in the rare showdowns too" {
+  set_time_limit(120s)
+  var rng = random.new(1), line_counts = Set<Int>(), gain_signs = Set<Int>(), split_pots = 0
+  for _ in 0..1500 {
+    end = wild_showdown(edit rng)
+    winners = checked_wins(end).map(win => win.winner)
+    line_counts.add(winners.size)
+    for seat in winners { gain_signs.add(pot.net_gain(end.losses, seat).sign()) }
+    if valley.nearest(winners, end.strike).size > 1 { split_pots += 1 }
+  }
+
+  // There were up to four winners, and winners who ended behind, level and ahead, and who tied.
+  expect line_counts == Set.of([0, 1, 2, 3, 4]) and gain_signs == Set.of([-1, 0, 1])
+  expect split_pots >= 5
 }
 
 test "equal chips share a place in the standings" {

@@ -95,6 +95,11 @@ test "the player is told their own count and the real hints, and shown their own
     == 1 + turns.size + Set.of(turns.map(move => move.round).filter(round => round > 0)).size
 }
 
+test "a flash ends with its whole showdown, printed once" (weather: u32) {
+  end = played_flash(weather).showdown()
+  expect Stdout.out.utf8_lossy().cut_text("--- Showdown ---\n").1 == "{narration.showdown(end)}\n"
+}
+
 // Everyone drops out of each flash. Returns where its strikes were.
 fn strikes(take game: Game) -> List<Point> {
   var places = List<Point>()
