@@ -70,6 +70,9 @@ These hold for every call that returns. Tests, not proofs, show that the game do
   out gets nothing back. Each lookout who's in gets the part of every stake that they matched and no
   nearer one who's in did, which they only share in a tie. Those who tie with equal stakes get the
   same to within one chip. Their shares when the stakes differ, and odd chips, are only tested.
+- **The winnings.** A showdown's record of who paid whom adds up to each lookout's gain or loss, and
+  only has chips going to someone who stayed in, from someone who dropped out or was farther off.
+  That the winnings lines say what's in that record is only tested.
 - **The rivals.** A rival's move depends only on their own count, the hints so far, the betting and
   their own random numbers, which no other rival's turn touches. The move that's played is the one
   that they decided on. That those numbers aren't the strike's or another rival's is only tested.
@@ -91,6 +94,8 @@ These hold for every call that returns. Tests, not proofs, show that the game do
   by comparing 600 flashes line by line.
 - That the rivals make only legal bets, bluff, and beat players who ignore the map. That they don't
   drop out of a sure profit or play for a sure loss, side pots included, in 1,000 flashes.
+- That the winnings lines give every chip that changed hands and no others, nearest winner first,
+  and add up to the table's results, by reading back 1,500 showdowns with uneven stacks.
 - That the options in the last line, with the same typed lines, play the same game again.
 - The maps, the commands, the rising ante, how a game ends and the printed results.
 

@@ -87,6 +87,7 @@ pub fn Flash.showdown(self) -> Showdown {
   claim result.chips.sum() == @betting.players.sum(player => player.chips + player.stake)
   claim every seat in 0..seats { is_paid_fairly(result, seat) }
   claim every seat in 0..seats { is_paid_their_side_pot(result, seat) }
+  claim every seat in 0..seats { is_paid_as_recorded(result, seat) }
   claim every a in 0..seats {
     every b in 0..seats { are_paid_alike(result, a, b) }
   }
@@ -152,6 +153,20 @@ pub spec fn is_paid_their_side_pot(showdown: Showdown, seat: Seat) -> Bool {
   taken = nearer_stake(showdown, seat)
   side_pot = showdown.players.sum(other => max(min(other.stake, player.stake) - taken, 0))
   not player.is_in or paid == side_pot or (paid < side_pot and is_tied(showdown, seat))
+}
+
+// The record of who paid whom, which the winnings lines are printed from, accounts for all that a
+// lookout gained or lost. Whoever it has paying them dropped out or was farther off.
+pub spec fn is_paid_as_recorded(showdown: Showdown, seat: Seat) -> Bool {
+  player = showdown.players[seat]
+  won = showdown.losses.sum(paid_to => paid_to[seat])
+  showdown.chips[seat] == player.chips + player.stake + won - showdown.losses[seat].sum()
+    and every rival, payer in showdown.players {
+      showdown.losses[rival][seat] == 0
+        or (player.is_in
+          and (not payer.is_in
+            or squared_distance(showdown, seat) < squared_distance(showdown, rival)))
+    }
 }
 
 // Lookouts who are in at the same distance, with equal stakes, get the same to within one chip.
