@@ -1,15 +1,5 @@
 # Notes
 
-## Open questions about the spec
-- **Who wins when two lookouts have the same count?** Counts are whole seconds, and the bet is on
-  "who was nearest", so the true distance decides. The pot is split only at exactly equal distances.
-- **What if the nearest lookout dropped out?** Then the nearest of those who stayed in wins, as in
-  poker. Otherwise a bluff could never pay.
-- **How many of the five are people?** One is, and the computer plays the other four.
-- **Should the map show every place on the ring?** A mark covers two places and names one winner,
-  and hills and landmarks are drawn on top. So about one map in a hundred has no mark for someone
-  with a small chance, though the table is right. A map twice as tall would show more.
-
 ## Rules that must always hold
 1. All five counts come from one strike, which is fixed before the first bet and never moves.
 2. No chip is ever made or lost, and nobody stakes chips that they don't have.
@@ -23,6 +13,10 @@
 10. The winnings lines account for every chip that changed hands, and no others.
 
 ## Other rules
+- One of the five lookouts is a person, and the computer plays the other four.
+- True distance decides between equal counts, so a pot is split only at exactly equal distances.
+- The nearest who stayed in wins, even if someone who dropped out was nearer.
+- The map keeps its size, with one mark for every two places. README.md gives the limit of that.
 - The valley is 9.6 km by 7.2 km, and lightning is equally likely at each point of a 200 m grid.
   Sound goes 343 m a second, and a count is rounded to the nearest second.
 - The ante starts at 2, and goes up by 2 every five flashes. A lookout with less is all in, and one
