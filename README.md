@@ -56,8 +56,8 @@ These hold for every call that returns. Tests, not proofs, show that the game do
 - **The deal.** Each flash takes up the random numbers where the last left off, and no bet affects
   its strike or hints. That strikes are spread evenly is only tested.
 - **The next ante.** After a flash, the next is only dealt on a blank line that's read once it's
-  over. No other line deals, and nor does the end of the input. What's printed in reply is only
-  tested.
+  over. No other line deals, and nor does the end of the input, though spaces typed just before it
+  count as a blank line. What's printed in reply is only tested.
 - **The hints.** Each has a new question and a new landmark, and rules out at least a fifth of the
   places that were left in the valley, though maybe none of your ring. Which question is asked gives
   away nothing more about the strike.
