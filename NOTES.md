@@ -11,6 +11,11 @@
 8. Once a flash is over, I pay no further ante until I press Enter on a blank line.
 9. The options in the last line, with the same typed lines, play the same game again, word for word.
 10. The winnings lines account for every chip that changed hands, and no others.
+11. Until a flash's showdown, `odds`, `review` and `tells` tell me nothing about its strike or a
+    rival's count beyond what follows from my own count, the hints so far and the bets.
+12. Asking is free. With or without those commands, the same moves play the same game.
+13. A review has no hindsight. A move's chance comes only from what its maker knew then, so mine is
+    what `odds` showed me on that turn.
 
 ## Other rules
 - One of the five lookouts is a person, and the computer plays the other four.
@@ -37,8 +42,24 @@
 - `check` is refused when there's a bet to answer, and `call` with nothing owed is a check. `fold`
   means `drop`, and `k`, `c`, `b`, `r`, `d`, `m`, `h` and `q` are short for the commands.
 - Between flashes, a line that's empty or all white space, Unicode's included, deals the next one.
-  `quit`, `q`, `help`, `h` and `?` work as on a turn. Any other line is refused, and the game asks
-  again.
+  `quit`, `q`, `help`, `h`, `?`, `review` and `tells` work as on a turn. Any other line is refused,
+  `odds` included, and the game asks again.
+- `odds`, `review` and `tells` take any letter case and have no short form. After each, the game
+  asks the same question again. `odds` or `tells` with more words after it is an unknown line.
+- A lookout's chance is how likely they are to be the nearest who's still in, given their own count
+  and the hints and bets so far, weighed as the rivals weigh them. A tie counts as an equal share.
+- A bluff is a bet or raise whose maker's chance, as it's printed, times the lookouts then in, is
+  under 100. Those who are all in count as in. So 33% among three is a bluff, and 20% among five
+  isn't, whatever the maker meant by it.
+- What a call brings back is from the pot with that call in it, and no later one. Everyone who's in
+  contends for as much of it as they could match.
+- The N of `review N` is read like a bet's amount, so `01` and `+1` mean 1. Anything else after
+  `review`, a flash that isn't over, or having none to show, gets "Only a finished flash can be
+  reviewed."
+- The tells have a row for all five, and only count finished flashes. Dropping out with nothing to
+  call counts as neither faced nor dropped.
+- A showdown ends with one line for each lookout who bluffed in that flash, in seat order.
+- After a game's last showdown come that flash's review and the tells, unless the player quit.
 - The game ends after the last flash, or when the player has no chips or all of them.
 - Quitting in mid-flash drops out, and the others finish it. The end of the input counts as
   quitting, once any unfinished line before it has been taken as entered.
