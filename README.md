@@ -45,7 +45,24 @@ Pot 22, you have 98, 6 to call. Your move: call, raise 6-92 or drop?
 ```
 
 You win on the `#`s. A mark covers two places and names one winner, so go by the percentages when
-it's close. They come from the map alone, so reading the bets is up to you.
+it's close. They come from the map alone.
+
+## Reading the bets
+
+On your turn, `odds` gives those percentages again, and beside them the same with the bets weighed
+as your rivals weigh them. Your own is your *chance*. If there's something to call, it also says
+what you'd expect to be paid from the pot with your call in it, if nobody else dropped out. That
+counts side pots and your own chips.
+
+```text
+      by map  by bets
+You      11%       1%
+Ada      25%       3%
+Cal      17%      10%
+Ivo      21%      68%
+Rosa     27%      17%
+Calling 6 brings back 0.4 on average.
+```
 
 ## What's proved
 

@@ -3,6 +3,7 @@
 import unicode
 import ./cast { names }
 import ./flash { Showdown }
+import ./odds
 import ./valley { Point, Seat }
 import ./view { View }
 
@@ -68,16 +69,37 @@ fn ring_table(view: View) -> Text {
   for seat in still_in {
     counts = places.map(place => valley.count(seat, place)).sorted()
     (low, high) = (counts[0], counts[counts.size - 1])
-    var won = 0.0
-    for place in places { won += valley.share(seat, still_in, place) }
     lines.push([
       "{Char(ring_symbol(view, seat))} {names[seat]}",
       if low == high { "{low}" } else { "{low}-{high}" },
-      percent(won / F64(places.size)),
+      percent(share_of_ring(seat, still_in, places)),
     ])
   }
 
   unicode.format_table(lines, [:left, :right, :right])
+}
+
+fn share_of_ring(seat: Seat, still_in: [Seat], places: [Point]) -> F64 {
+  var won = 0.0
+  for place in places { won += valley.share(seat, still_in, place) }
+  won / F64(places.size)
+}
+
+// Sets the map's percentages beside those that weigh the bets, and says what a call is worth.
+pub fn odds_table(view: View) -> Text {
+  places = view.ring()
+  still_in = view.betting.still_in()
+  chances = odds.chances(view)
+  var lines: List<List<Text>> = [["", "by map", "by bets"]]
+  for seat in still_in {
+    by_map = share_of_ring(seat, still_in, places)
+    lines.push([names[seat], percent(by_map), percent(chances[seat])])
+  }
+
+  text = unicode.format_table(lines, [:left, :right, :right]).trim_end()
+  owed = view.betting.owed(view.seat)
+  if owed == 0 { return text }
+  "{text}\nCalling {owed} brings back {odds.weigh(view).call.expected.to_fixed(1)} on average."
 }
 
 // Only a certainty is shown as 0% or 100%.

@@ -2,7 +2,7 @@
 import ./betting { Action, Betting, Refusal }
 import ./valley { Seat }
 
-pub type Command = act(Action) | map | help | quit
+pub type Command = act(Action) | map | odds | help | quit
 
 pub table Mistake | message: Str {
   unknown         | "I don't know that one. Type help for the rules."
@@ -24,6 +24,7 @@ pub fn parse(line: Str, betting: Betting, seat: Seat) -> Command {
       :act(if betting.raise_limits(seat) is some((_, most)) { :raise(most) } else { :call })
     ["drop" | "d" | "fold" | "f"] | ["drop", "out"] => :act(:drop)
     ["map" | "m"] => :map
+    ["odds"] => :odds
     ["help" | "h" | "?"] => :help
     ["quit" | "q"] => :quit
     else => fail Mistake.unknown

@@ -12,6 +12,7 @@ test "commands can be short, spaced out or in capitals" {
     == :act(:raise(12))
   expect parse(each("drop", "drop out", "d", "fold"), betting, 0) == :act(:drop)
   expect parse(each("map", "m"), betting, 0) == :map
+  expect parse(each("odds", " ODDS "), betting, 0) == :odds
   expect parse(each("help", "h", "?"), betting, 0) == :help
   expect parse(each("quit", "q"), betting, 0) == :quit
 }
@@ -28,7 +29,7 @@ test "all in raises by what's left after the call, or else just calls" {
 
 test "anything else is a mistake" {
   betting = facing(:call)
-  expect parse(each("", "é", "bet 1 2", "call 5"), betting, 0) fails :unknown
+  expect parse(each("", "é", "bet 1 2", "call 5", "o", "odds 1"), betting, 0) fails :unknown
   expect parse(each("bet", "bet 2.5", "bet 99999999999999999999"), betting, 0) fails :no_amount
 }
 

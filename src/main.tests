@@ -212,7 +212,7 @@ test "any white space is a blank line" with scenarios {
 }
 
 test "a refusal between flashes asks again, and changes nothing else" with scenarios {
-  line = each("call", "all in", "y", " . ", "quit now", "é")
+  line = each("call", "all in", "y", " . ", "quit now", "é", "odds")
   with_game(() => {
     plain = transcript("--seed 7 --flashes 2", "drop\n\ncall\n")
     expect transcript("--seed 7 --flashes 2", "drop\n{line}\n\ncall\n")
@@ -226,6 +226,62 @@ test "help and quit aren't refused between flashes" with scenarios {
     text = transcript("--seed 7", input)
     expect text.count("Cal is brazen") == 2 and text.count(question) == 2
     expect not text.contains(refusal) and not text.contains("Flash 2")
+  })
+}
+
+fn is_question(line: Str) -> Bool { line.ends_with("or drop?") or question == "{line}\n" }
+
+// Plays these lines, and returns the answer to each that begins with the command. Checks that the
+// same question follows each answer.
+fn answers(command: Str, arguments: Str, typed: [Text]) -> List<Text> {
+  lines = transcript(arguments, typed.join("\n") + "\n").lines()
+  asked = List.filled_by(lines.size, at => at).filter(at => is_question(lines[at]))
+  var found = List<Text>()
+  for at, line in typed {
+    if not line.lower_ascii().trim().starts_with(command) { continue }
+    expect lines[asked[at + 1]] == lines[asked[at]]
+
+    // The question between flashes has a blank line above it.
+    found.push(lines[asked[at] + 1..asked[at + 1]].join("\n").trim_suffix("\n"))
+  }
+
+  found
+}
+
+test "odds weighs the bets, and prices a call if there is one" with scenarios {
+  with_game(() => {
+    shown = answers("odds", "--seed 7 --flashes 3", ["odds", "call", "ODDS", "quit"])
+    expect shown[0] == """
+            by map  by bets
+      You      11%       1%
+      Ada      25%       3%
+      Cal      17%      10%
+      Ivo      21%      68%
+      Rosa     27%      17%
+      Calling 6 brings back 0.4 on average.
+      """
+    expect shown[1] == """
+            by map  by bets
+      You      <1%      <1%
+      Ivo      91%      77%
+      Rosa      8%      23%
+      """
+  })
+}
+
+const side_pot_game: List<Text> = [
+  "call", "call", "call", "", "call", "odds", "call", "review", "quit",
+]
+
+test "odds counts a side pot that the likely winner can't reach" with scenarios {
+  with_game(() => {
+    expect answers("odds", "--seed 56", side_pot_game)[0] == """
+           by map  by bets
+      You     57%      11%
+      Ada     43%      89%
+      Cal      0%       0%
+      Calling 87 brings back 70.8 on average.
+      """
   })
 }
 

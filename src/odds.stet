@@ -22,10 +22,7 @@ pub data Payout { least: F64, expected: F64, most: F64 }
 
 pub fn weigh(view: View) -> Odds {
   open = hints.places_allowed(view.hints)
-  evidence = valley.everyone.map(seat => {
-    if seat == view.seat { [1.0; longest_count + 1] } else { read_rival(view, seat, open) }
-  })
-
+  evidence = read_rivals(view, open)
   ring = view.ring()
   still_in = view.betting.still_in()
   unscared = still_in.filter(seat => seat == view.seat or view.betting.players[seat].is_all_in())
@@ -35,6 +32,17 @@ pub fn weigh(view: View) -> Odds {
     call: payout(view.seat, pots_after_call(view, still_in), ring, evidence),
     bluff: payout(view.seat, pots_after_call(view, unscared), ring, evidence),
   }
+}
+
+// How likely the view's owner should think each seat to be the nearest who's still in.
+pub fn chances(view: View) -> List<F64> {
+  evidence = read_rivals(view, hints.places_allowed(view.hints))
+  ring = view.ring()
+  still_in = view.betting.still_in()
+  valley.everyone.map(seat => {
+    if not still_in.has(seat) { return 0.0 }
+    average(ring, evidence, place => valley.share(seat, still_in, place))
+  })
 }
 
 // Each place counts for as much as it explains the betting.
@@ -87,6 +95,12 @@ fn chips_won(seat: Seat, pots: [Pot], strike: Point) -> F64 {
   }
 
   chips
+}
+
+fn read_rivals(view: View, open: [Point]) -> List<ByCount> {
+  valley.everyone.map(seat => {
+    if seat == view.seat { [1.0; longest_count + 1] } else { read_rival(view, seat, open) }
+  })
 }
 
 // Returns how well each count would explain the rival's moves, where 1 is the average over the open

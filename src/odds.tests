@@ -33,6 +33,20 @@ test "a rival's bet lowers the chance, and checks raise it" {
   expect weigh(view_after(9, [:call, :call, :call, :call])).chance > unread
 }
 
+test "the chances add up to 1, and the lookout's own is the one that a rival would bet on" {
+  view =
+    view_after(each(1, 5, 9, 20), [each(Action.call, :raise(10), :drop), each(Action.call, :drop)])
+  shares = chances(view)
+  expect shares[0] == weigh(view).chance
+  var total = 0.0
+  for seat, share in shares {
+    expect view.betting.players[seat].is_in or share == 0.0
+    total += share
+  }
+
+  expect (total - 1.0).abs() < 1e-9
+}
+
 test "a hint that points toward the lookout's hill helps, and one that points away hurts" {
   plain = view_after(9, [])
   south = View { ..plain, hints: [Hint { question: :north_of, landmark: :ford, answer: false }] }

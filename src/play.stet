@@ -26,6 +26,7 @@ const rules = """
     bet N, raise N   put in N chips more than a call
     all in           put in all that you have
     drop             give up this flash, and your stake
+    odds             see who's likely to be nearest, by the map and by the bets
     map, help, quit
   """
 
@@ -170,6 +171,12 @@ fn Session.show_ring(self) {
   Console.print(chart.ring(@your_view()))
 }
 
+fn Session.show_odds(self) {
+  claim before chart.odds_table(view) { identical(view, @your_view()) }
+
+  Console.print(chart.odds_table(@your_view()))
+}
+
 fn Session.open_round(edit self) {
   hint = @game.next_round()
   betting = @game.flash.betting
@@ -212,6 +219,7 @@ fn Session.obey(edit self, line: Str) -> Bool {
       @has_quit = true
     }
     :map => @show_ring()
+    :odds => @show_odds()
     :help => Console.print(rules)
   }
 
