@@ -9,8 +9,9 @@ pub type Round = Int where 0 <= it <= hints_per_flash
 // Calling when nothing is owed is a check. A raise is by that many chips on top of the call.
 pub type Action = drop | call | raise(Int)
 
-// An action as everyone saw it. `pot` and `owed` are from just before it.
-pub data Move { seat: Seat, round: Round, action: Action, pot: Int, owed: Chips }
+// An action as everyone saw it. `pot` and `owed` are from just before it, and `is_all_in` is from
+// just after.
+pub data Move { seat: Seat, round: Round, action: Action, pot: Int, owed: Chips, is_all_in: Bool }
 
 // `chips` are those still in hand, and `stake` is what has gone into the pot over all the rounds.
 pub data Player { chips: Chips, stake: Chips, is_in: Bool, has_acted: Bool = false }
@@ -184,7 +185,7 @@ pub fn Betting.act(edit self, action: Action) {
 
   seat = @turn() else panic("it's nobody's turn")
   owed = @owed(seat)
-  move = Move { seat, round: @round, action, pot: @pot(), owed }
+  pot_before = @pot()
   match action {
     :drop => @players[seat].is_in = false
     :call => @players[seat].put_in(owed)
@@ -199,7 +200,8 @@ pub fn Betting.act(edit self, action: Action) {
 
   @players[seat].has_acted = true
   @next = (seat + 1) % seats
-  @moves.push(move)
+  is_all_in = @players[seat].is_all_in()
+  @moves.push(Move { seat, round: @round, action, pot: pot_before, owed, is_all_in })
 }
 
 pub spec fn is_played(action: Action, owed: Chips, before: Player, after: Player) -> Bool {

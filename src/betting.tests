@@ -170,7 +170,13 @@ test "the turns, prices and limits match a plain model" (
     } else {
       betting.act(action)
       (pot, owed) = (model.stakes().sum(), model.owed(seat))
-      model.moves.push(Move { seat, round: model.round, action, pot, owed })
+      is_all_in = match action {
+        :drop => false
+        :call => model.stakes()[seat] + owed == chips[seat]
+        :raise(amount) => amount == most
+      }
+
+      model.moves.push(Move { seat, round: model.round, action, pot, owed, is_all_in })
     }
   }
 }

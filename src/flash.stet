@@ -3,13 +3,18 @@
 part proofs/flash
 
 import random { Rng }
-import ./betting { Action, Betting, Player }
+import ./betting { Action, Betting, Move, Player }
 import ./hints { Hint, hints_per_flash }
 import ./pot { Chips, Entry, Losses }
 import ./valley { Point, Seat, seats }
 import ./view { View }
 
-pub type Flash { strike: Point, hints: [Hint; hints_per_flash], pub readonly betting: Betting }
+pub type Flash {
+  strike: Point,
+  hints: [Hint; hints_per_flash],
+  pub readonly betting: Betting,
+  before_moves: List<Betting> = [],  // This is the betting as it stood just before each move.
+}
   claim every hint in @hints { hint.allows(@strike) }
   // Nothing that happens in the betting moves the strike or changes a hint.
   claim every method { @strike == old @strike and @hints == old @hints }
@@ -45,7 +50,11 @@ pub fn Flash.view(self, seat: Seat) -> View {
   // No hint comes out before its round.
   claim result.hints.size == @betting.round and result.hints.is_prefix_of(@hints)
 
-  View { seat, count: valley.count(seat, @strike), hints: @public_hints(), betting: @betting }
+  @view_at(@betting, seat)
+}
+
+fn Flash.view_at(self, betting: Betting, seat: Seat) -> View {
+  View { seat, count: valley.count(seat, @strike), hints: @hints[..betting.round], betting }
 }
 
 pub fn Flash.public_hints(self) -> List<Hint> { @hints[..@betting.round] }
@@ -59,7 +68,11 @@ pub proof fn view_keeps_secrets(a: Flash, b: Flash, seat: Seat) {
   claim identical(a.view(seat), b.view(seat))
 }
 
-pub fn Flash.act(edit self, action: Action) { @betting.act(action) }
+pub fn Flash.act(edit self, action: Action) {
+  before = @betting
+  @betting.act(action)
+  @before_moves.push(before)
+}
 
 // Starts the next round of betting, and returns the hint that opens it.
 pub fn Flash.next_round(edit self) -> Hint {
@@ -67,6 +80,20 @@ pub fn Flash.next_round(edit self) -> Hint {
 
   @betting.next_round()
   @hints[@betting.round - 1]
+}
+
+// A move, and all that its maker knew as they made it.
+pub data Turn { move: Move, view: View }
+
+// These have the counts in them, so they're only given out once the betting is over.
+pub fn Flash.turns(self) -> List<Turn> {
+  require @betting.is_over()
+  proved require @betting.is_over()
+
+  List.filled_by(@before_moves.size, at => {
+    move = @betting.moves[at]
+    Turn { move, view: @view_at(@before_moves[at], move.seat) }
+  })
 }
 
 pub type Showdown {

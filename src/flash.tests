@@ -52,6 +52,20 @@ test "lightning is equally likely at each point of the valley" {
   expect hits.all((_, times) => 130 < times < 270)
 }
 
+test "each turn has the view from just before its move, and a refused move has none" {
+  var flash = flash_at(Point { x: 22, y: 27 }, [100, 100, 0, 0, 100]), views = List<View>()
+  for action in [Action.raise(8), :drop, :call, :call, :raise(20), :call, :raise(5), :drop] {
+    if flash.betting.turn() is none { _ = flash.next_round() }
+    views.push(flash.view(flash.betting.turn() else panic("it's nobody's turn")))
+    expect flash.act(:raise(999)) fails
+    flash.act(action)
+  }
+
+  expect views.map(view => view.hints.size) == [0, 0, 0, 1, 1, 1, 2, 2]
+  expect flash.turns().map(turn => turn.move) == flash.betting.moves
+  expect flash.turns().map(turn => turn.view) == views
+}
+
 test "any betting comes to an end, with the strike still on every ring" (
   seed: u32,
   opener: Seat,

@@ -1,9 +1,10 @@
 // Puts what everyone can see into words.
 import unicode
-import ./betting { Betting }
+import ./betting { Betting, Move, Round }
 import ./cast { names, you }
 import ./chart
 import ./flash { Showdown }
+import ./hints { Hint }
 import ./pot { Chips }
 import ./valley { Count, Seat, seats }
 
@@ -28,8 +29,13 @@ pub fn thunder(count: Count) -> Text {
   "Lightning! You count {count.with_noun("second", "seconds")}, and then comes {sound}"
 }
 
+pub fn hint_line(round: Round, hint: Hint) -> Text { "Hint {round}: {hint.wording()}" }
+
 pub fn last_move(betting: Betting) -> Text {
-  move = betting.moves.last() else panic("nobody has moved yet")
+  move_line(betting.moves.last() else panic("nobody has moved yet"))
+}
+
+pub fn move_line(move: Move) -> Text {
   words = match move.action {
     :drop => "{does(move.seat, "drop")} out"
     :call if move.owed == 0 => does(move.seat, "check")
@@ -38,7 +44,7 @@ pub fn last_move(betting: Betting) -> Text {
     :raise(amount) => "{does(move.seat, "raise")} by {amount}"
   }
 
-  if betting.players[move.seat].is_all_in() { "  {words}, all in!" } else { "  {words}." }
+  if move.is_all_in { "  {words}, all in!" } else { "  {words}." }
 }
 
 // Everyone's count is shown, even when the pot wasn't contested, so that bluffs come to light.

@@ -19,6 +19,13 @@ test "each kind of move has its words" {
   expect chips_in_hand(betting) == "Pot 52. Chips: You 83, Ada 93, Cal 83, Ivo 0, Rosa 98."
 }
 
+test "a move keeps its words after its maker has gone all in" {
+  var betting = Betting([20, 100, 0, 0, 0], ante: 2, opener: 0)
+  for action in [Action.raise(5), :raise(50), :call] { betting.act(action) }
+  expect betting.moves.map(move => move_line(move))
+    == ["  You bet 5.", "  Ada raises by 50.", "  You call 13, all in!"]
+}
+
 // Returns what's printed below the map, for a strike at (33, 23), nearest to Rosa and then to you.
 fn report(chips: [Chips; seats], actions: [Action]) -> Text {
   var weather = random.new(3)

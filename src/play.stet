@@ -180,7 +180,7 @@ fn Session.show_odds(self) {
 fn Session.open_round(edit self) {
   hint = @game.next_round()
   betting = @game.flash.betting
-  Console.print("\nHint {betting.round}: {hint.wording()}")
+  Console.print("\n{narration.hint_line(betting.round, hint)}")
   if betting.must_act(you) { @show_ring() }
 }
 
