@@ -64,6 +64,19 @@ Rosa     27%      17%
 Calling 6 brings back 0.4 on average.
 ```
 
+On your turn or between flashes, `review` goes over the last finished flash, and `review N` over
+flash N. Each move has its maker's count, and their chance just before it. A *bluff* is a bet or
+raise with less than an even share: the printed chance, times the lookouts then in, is under 100.
+
+```text
+--- Flash 1 in review ---
+  Ada bets 6. (10 s, 16%, a bluff)
+  Cal drops out. (13 s, 0%)
+  Ivo drops out. (16 s, 0%)
+  Rosa drops out. (15 s, 4%)
+  You drop out. (12 s, 25%)
+```
+
 ## What's proved
 
 These hold for every call that returns. Tests, not proofs, show that the game doesn't crash or hang.

@@ -103,7 +103,7 @@ pub fn odds_table(view: View) -> Text {
 }
 
 // Only a certainty is shown as 0% or 100%.
-fn percent(share: F64) -> Text {
+pub fn percent(share: F64) -> Text {
   if 0.0 < share < 0.01 { return "<1%" }
   if 0.99 < share < 1.0 { return ">99%" }
   "{(share * 100.0).to_fixed(0)}%"

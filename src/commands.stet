@@ -1,8 +1,9 @@
-// What the player can type on their turn.
+// What the player can type on their turn, and what also works between flashes.
 import ./betting { Action, Betting, Refusal }
+import ./review { Request }
 import ./valley { Seat }
 
-pub type Command = act(Action) | map | odds | help | quit
+pub type Command = act(Action) | map | odds | look_back(Request) | help | quit
 
 pub table Mistake | message: Str {
   unknown         | "I don't know that one. Type help for the rules."
@@ -27,7 +28,18 @@ pub fn parse(line: Str, betting: Betting, seat: Seat) -> Command {
     ["odds"] => :odds
     ["help" | "h" | "?"] => :help
     ["quit" | "q"] => :quit
-    else => fail Mistake.unknown
+    else => :look_back(parse_look_back(line) else fail Mistake.unknown)
+  }
+}
+
+// Returns none unless the line asks about the finished flashes.
+pub fn parse_look_back(line: Str) -> Request? {
+  lowered = line.lower_ascii()
+  match lowered.words().list() {
+    ["review"] => :latest
+    ["review", word] if word.to_int() is some(number) => :numbered(number)
+    ["review", ..] => :not_a_number
+    else => none
   }
 }
 

@@ -17,6 +17,16 @@ test "commands can be short, spaced out or in capitals" {
   expect parse(each("quit", "q"), betting, 0) == :quit
 }
 
+test "review takes one number at most, and has no short form" {
+  expect parse(" Review ", facing(:call), 0) == :look_back(:latest)
+  expect parse_look_back(each("review 12", "REVIEW\t12 ", "review 012", "review +12"))
+    == :numbered(12)
+  expect parse_look_back(
+    each("review x", "review 1 1", "review 1.0", "review 99999999999999999999")
+  ) == :not_a_number
+  expect parse_look_back(each("", "r", "rev", "review1", "reviews")) is none
+}
+
 test "a check never costs chips" {
   expect parse(each("check", "k"), facing(:call), 0) == :act(:call)
   expect parse(each("check", "k"), facing(:raise(10)), 0) fails :bet_to_answer

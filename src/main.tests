@@ -285,6 +285,59 @@ test "odds counts a side pot that the likely winner can't reach" with scenarios 
   })
 }
 
+test "a review between flashes gives each move's count, chance and bluff" with scenarios {
+  with_game(() => {
+    expect answers("review", "--seed 56", side_pot_game)[0] == """
+      --- Flash 2 in review ---
+        Cal bets 9. (8 s, 31%)
+        Ivo drops out. (8 s, 4%)
+        Rosa drops out. (7 s, 19%)
+        You call 9. (6 s, 37%)
+        Ada raises by 24. (2 s, 100%)
+        Cal raises by 63, all in! (8 s, 14%, a bluff)
+        You call 87. (6 s, 11%)
+        Ada calls 37, all in! (2 s, 100%)
+      Hint 1: It's pouring at the quarry: the strike was within 3 km of it.
+      Hint 2: The radar puts the strike west of the kirk.
+      """
+  })
+}
+
+test "a review in mid-flash shows the flash before, and a number goes further back" with scenarios {
+  with_game(() => {
+    typed: List<Text> = ["call", "call", "call", "", "review", "drop", "", "review 1", "quit"]
+    shown = answers("review", "--seed 7 --flashes 3", typed)
+    expect shown[0] == """
+      --- Flash 1 in review ---
+        Ada checks. (10 s, 16%)
+        Cal checks. (10 s, 17%)
+        Ivo bets 6. (4 s, 50%)
+        Rosa calls 6. (6 s, 18%)
+        You call 6. (11 s, 1%)
+        Ada drops out. (10 s, <1%)
+        Cal drops out. (10 s, <1%)
+      Hint 1: It's pouring at the tarn: the strike was within 3 km of it.
+        Ivo checks. (4 s, 40%)
+        Rosa checks. (6 s, 35%)
+        You check. (11 s, <1%)
+      Hint 2: A shepherd saw it come down north of the quarry.
+        Ivo bets 19. (4 s, 54%)
+        Rosa calls 19. (6 s, 40%)
+        You call 19. (11 s, <1%)
+      """
+    expect shown[1] == shown[0]
+  })
+}
+
+const not_reviewed = "Only a finished flash can be reviewed."
+
+test "a flash can't be reviewed while it's being played" with scenarios {
+  line = each("review 2", "review 3", "review -1", "review -9223372036854775808")
+  with_game(() => {
+    expect answers("review", "--seed 7", ["drop", "", line, "quit"]) == [not_reviewed]
+  })
+}
+
 table Line    | text: Str {
   check       | "check"
   call        | "call"

@@ -9,6 +9,7 @@ import ./commands
 import ./flash { Flash }
 import ./game { Ending, FlashNumber, Game }
 import ./narration
+import ./review { Review }
 import ./rivals { Rival }
 import ./valley { Seat, seats }
 import ./view { View }
@@ -27,12 +28,19 @@ const rules = """
     all in           put in all that you have
     drop             give up this flash, and your stake
     odds             see who's likely to be nearest, by the map and by the bets
+    review           go over the last finished flash, with each count and chance
+    review N         do the same for flash N
     map, help, quit
   """
 
 // Each seat has its own whims, apart from the weather. If they were shared, one rival's would
 // depend on how many another had drawn, and so on that one's count.
-type Session { game: Game, whims: [Rng; seats], has_quit: Bool = false }
+type Session {
+  game: Game,
+  whims: [Rng; seats],
+  finished: List<Review> = [],
+  has_quit: Bool = false,
+}
 
 fn Session.new(length: FlashNumber, seed: u64) -> Session {
   var whims = [random.new(seed); seats]
@@ -57,7 +65,7 @@ fn Session.play_storm(edit self) {
   claim never uses Game.new
 
   // Each further ante needs an answer of its own, given once the flash before it was over.
-  claim before wants_another() {
+  claim before wants_another(_) {
     Session.play_flash.calls.size == Game.next_flash.calls.size + 1
   }
 
@@ -67,7 +75,7 @@ fn Session.play_storm(edit self) {
 
   Console.print("CLOSEST TO THE LIGHTNING\n\n{rules}")
   @play_flash()
-  while @game.ending(you) is none and not @has_quit and wants_another() {
+  while @game.ending(you) is none and not @has_quit and wants_another(@finished) {
     @game.next_flash()
     @play_flash()
   }
@@ -116,6 +124,7 @@ fn Session.play_flash(edit self) {
     Console.print(narration.last_move(@game.flash.betting))
   }
 
+  @finished.push(Review(@game.number, @game.flash))
   Console.print("\n--- Showdown ---\n{narration.showdown(@game.flash.showdown())}")
 }
 
@@ -220,13 +229,14 @@ fn Session.obey(edit self, line: Str) -> Bool {
     }
     :map => @show_ring()
     :odds => @show_odds()
+    :look_back(request) => Console.print(review.answer(request, @finished))
     :help => Console.print(rules)
   }
 
   command is :act(_) | :quit
 }
 
-fn wants_another() -> Bool {
+fn wants_another(finished: [Review]) -> Bool {
   // A blank line means yes, and nothing else does.
   claim if succeeds {
     last io.read_stdin_line returned typed
@@ -236,6 +246,11 @@ fn wants_another() -> Bool {
   loop {
     line = ask("\nPress Enter for the next flash, or type quit.")
     if line.is_blank() { return true }
+    if commands.parse_look_back(line) is some(request) {
+      Console.print(review.answer(request, finished))
+      continue
+    }
+
     match line.trim().lower_ascii() {
       "quit" | "q" => return false
       "help" | "h" | "?" => Console.print(rules)

@@ -1,0 +1,33 @@
+import random
+import ./betting { Action, Betting }
+import ./pot { Chips }
+import ./valley { seats }
+
+// The strike is at (33, 23), nearest to Rosa and then to you.
+fn reviewed(chips: [Chips; seats], actions: [Action]) -> Review {
+  var weather = random.new(3)
+  var flash = Flash(Betting(chips, ante: 2, opener: 0), edit weather)
+  for action in actions { flash.act(action) }
+  while not flash.betting.is_over() { _ = flash.next_round() }
+  Review(1, flash)
+}
+
+test "a flash that the antes settle has its hints and no moves" {
+  lines = reviewed([2, 0, 0, 0, 2], []).report().lines().map(line => line.first_bytes(7))
+  expect lines == ["--- Fla", "Hint 1:", "Hint 2:"]
+}
+
+test "an even share is judged after rounding" {
+  expect is_under_even_share(0.194, 5) and not is_under_even_share(0.196, 5)
+  expect is_under_even_share(0.334, 3) and not is_under_even_share(0.336, 3)
+  expect is_under_even_share(0.494, 2) and not is_under_even_share(0.496, 2)
+}
+
+test "an even share goes by the number that's printed, halves included" {
+  lookouts = each(2..=seats)
+  for step in 0..=2000 {
+    share = F64(step) / 2000.0
+    printed = chart.percent(share).trim_chars(ascii_set("<>%")).to_int() else panic("no number")
+    expect is_under_even_share(share, lookouts) == (printed * lookouts < 100)
+  }
+}
