@@ -77,6 +77,19 @@ raise with less than an even share: the printed chance, times the lookouts then 
   You drop out. (12 s, 25%)
 ```
 
+`tells` works at the same times. Over the storm's finished flashes, it counts each lookout's bets
+and raises, the bluffs among them, the turns with something to call, and how many of those they
+dropped out on.
+
+```text
+      bets  bluffs  faced  dropped
+You      0       0      1        1
+Ada      1       1      0        0
+Cal      0       0      1        1
+Ivo      0       0      1        1
+Rosa     0       0      1        1
+```
+
 ## What's proved
 
 These hold for every call that returns. Tests, not proofs, show that the game doesn't crash or hang.

@@ -39,6 +39,7 @@ pub fn parse_look_back(line: Str) -> Request? {
     ["review"] => :latest
     ["review", word] if word.to_int() is some(number) => :numbered(number)
     ["review", ..] => :not_a_number
+    ["tells"] => :tells
     else => none
   }
 }

@@ -27,6 +27,11 @@ test "review takes one number at most, and has no short form" {
   expect parse_look_back(each("", "r", "rev", "review1", "reviews")) is none
 }
 
+test "tells stands alone, and has no short form" {
+  expect parse(each("tells", " TELLS "), facing(:call), 0) == :look_back(:tells)
+  expect parse(each("t", "tell", "tells 1"), facing(:call), 0) fails :unknown
+}
+
 test "a check never costs chips" {
   expect parse(each("check", "k"), facing(:call), 0) == :act(:call)
   expect parse(each("check", "k"), facing(:raise(10)), 0) fails :bet_to_answer

@@ -338,6 +338,46 @@ test "a flash can't be reviewed while it's being played" with scenarios {
   })
 }
 
+// The rows of a table of tells, as in "You 0 0 3 0, Ada 2 0 1 1".
+fn rows_of(tells: Str) -> Text {
+  tells.lines()[1..].map(row => row.words().list().join(" ")).join(", ")
+}
+
+test "the tells only count the flashes that are finished" with scenarios {
+  with_game(() => {
+    typed: List<Text> = [
+      "call", "call", "call", "tells", "", "call", "tells", "call", "tells", "quit",
+    ]
+    shown = answers("tells", "--seed 56", typed)
+    expect rows_of(shown[0]) == "You 0 0 3 0, Ada 2 0 1 1, Cal 0 0 1 1, Ivo 0 0 1 1, Rosa 1 0 2 0"
+    expect shown[1] == shown[0]
+    expect shown[2] == """
+            bets  bluffs  faced  dropped
+      You      0       0      5        0
+      Ada      3       0      3        1
+      Cal      2       1      2        1
+      Ivo      0       0      2        2
+      Rosa     1       0      3        1
+      """
+  })
+}
+
+test "asking with nothing to show is refused, and deals nothing" with scenarios {
+  with_game(() => {
+    typed: List<Text> = [
+      "review", "review 1", "tells", "drop", "review 2", "review 0", "review x", "review 1 1",
+      "odds", "quit",
+    ]
+    arguments = "--seed 7 --flashes 3"
+    expect answers("review", arguments, typed) == List.filled_by(6, _ => copy not_reviewed)
+    expect rows_of(answers("tells", arguments, typed)[0])
+      == "You 0 0 0 0, Ada 0 0 0 0, Cal 0 0 0 0, Ivo 0 0 0 0, Rosa 0 0 0 0"
+    text = transcript(arguments, typed.join("\n"))
+    expect text.count(refusal) == 1 and not text.contains("Flash 2")
+    expect standings(text).contains("You 98")
+  })
+}
+
 table Line    | text: Str {
   check       | "check"
   call        | "call"

@@ -30,6 +30,7 @@ const rules = """
     odds             see who's likely to be nearest, by the map and by the bets
     review           go over the last finished flash, with each count and chance
     review N         do the same for flash N
+    tells            count everyone's bets, bluffs and drops in this storm
     map, help, quit
   """
 

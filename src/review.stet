@@ -1,20 +1,45 @@
 // Looks back over the flashes that are finished.
+import arrays
+import unicode
+import ./cast { names }
 import ./chart
 import ./flash { Flash, Turn }
 import ./game { FlashNumber }
 import ./hints { Hint }
 import ./narration
 import ./odds
+import ./valley { Seat, seats }
+
+// `faced` counts the turns with something to call, and `dropped` those of them that were given up.
+data Tells { bets: Int, bluffs: Int, faced: Int, dropped: Int }
 
 // A Review can only be made once a flash's betting is over, so nothing in it is still a secret.
-pub type Review { number: FlashNumber, turns: List<Turn>, hints: List<Hint> }
+pub type Review {
+  number: FlashNumber,
+  turns: List<Turn>,
+  hints: List<Hint>,
+  tells: [Tells; seats],  // These are counted once, since finding a bluff means weighing the bets.
+}
 
 pub fn Review.new(number: FlashNumber, flash: Flash) -> Review {
   require flash.betting.is_over()
   proved require flash.betting.is_over()
 
-  Review { number, turns: flash.turns(), hints: flash.public_hints() }
+  turns = flash.turns()
+  tells = arrays.map(valley.everyone, seat => count_tells(turns, seat))
+  Review { number, turns, hints: flash.public_hints(), tells }
 }
+
+fn count_tells(turns: [Turn], seat: Seat) -> Tells {
+  Tells {
+    bets: turns.count(turn => turn.move.seat == seat and turn.move.action is :raise(_)),
+    bluffs: turns.count(turn => turn.move.seat == seat and is_bluff(turn)),
+    faced: turns.count(turn => is_facing_a_bet(turn, seat)),
+    dropped: turns.count(turn => is_facing_a_bet(turn, seat) and turn.move.action is :drop),
+  }
+}
+
+fn is_facing_a_bet(turn: Turn, seat: Seat) -> Bool { turn.move.seat == seat and turn.move.owed > 0 }
 
 pub fn Review.report(self) -> Text {
   var lines: List<Text> = ["--- Flash {@number} in review ---"]
@@ -46,7 +71,23 @@ fn is_under_even_share(share: F64, lookouts: Int) -> Bool {
   (share * 100.0).round() * F64(lookouts) < 100.0
 }
 
-pub type Request = latest | numbered(Int) | not_a_number
+pub fn tells_table(finished: [Review]) -> Text {
+  var rows: List<List<Text>> = [["", "bets", "bluffs", "faced", "dropped"]]
+  for seat in valley.everyone {
+    own = finished.map(review => review.tells[seat])
+    rows.push([
+      names[seat],
+      "{own.sum(tells => tells.bets)}",
+      "{own.sum(tells => tells.bluffs)}",
+      "{own.sum(tells => tells.faced)}",
+      "{own.sum(tells => tells.dropped)}",
+    ])
+  }
+
+  unicode.format_table(rows, [:left, :right, :right, :right, :right]).trim_end()
+}
+
+pub type Request = latest | numbered(Int) | not_a_number | tells
 
 // Answers a request from the storm's finished flashes, and from nothing else.
 pub fn answer(request: Request, finished: [Review]) -> Text {
@@ -54,6 +95,7 @@ pub fn answer(request: Request, finished: [Review]) -> Text {
     :latest => finished.last()
     :numbered(number) => finished.first_where(review => review.number == number)
     :not_a_number => none
+    :tells => return tells_table(finished)
   }
 
   wanted?.report() else "Only a finished flash can be reviewed."

@@ -17,6 +17,18 @@ test "a flash that the antes settle has its hints and no moves" {
   expect lines == ["--- Fla", "Hint 1:", "Hint 2:"]
 }
 
+test "the tells have everyone's row, and leave out a drop with nothing to call" {
+  review = reviewed([100, 100, 0, 100, 100], [:drop, :raise(10), :drop, :raise(10), :drop])
+  expect tells_table([review, review]) == """
+          bets  bluffs  faced  dropped
+    You      0       0      0        0
+    Ada      2       0      2        2
+    Cal      0       0      0        0
+    Ivo      0       0      2        2
+    Rosa     2       0      2        0
+    """
+}
+
 test "an even share is judged after rounding" {
   expect is_under_even_share(0.194, 5) and not is_under_even_share(0.196, 5)
   expect is_under_even_share(0.334, 3) and not is_under_even_share(0.336, 3)
