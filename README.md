@@ -90,6 +90,8 @@ Ivo      0       0      1        1
 Rosa     0       0      1        1
 ```
 
+Each showdown ends by naming those who bluffed.
+
 ## What's proved
 
 These hold for every call that returns. Tests, not proofs, show that the game doesn't crash or hang.

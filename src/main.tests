@@ -161,6 +161,7 @@ test "a lookout who wins a side pot has a line, even if they lost more than that
       Ada +148, You -46, Rosa -2, Cal -98, Ivo -2
       Ada wins 148: 72 from you, 72 from Cal, 2 from Ivo, 2 from Rosa.
       You win 26: 26 from Cal.
+      Cal was bluffing.
       """
   })
 }
@@ -174,6 +175,7 @@ test "three winners have three lines, nearest first" with scenarios {
       Cal wins 54: 18 from you, 18 from Ada, 18 from Ivo.
       Ada wins 4: 2 from you, 2 from Ivo.
       Ivo wins 121: 121 from you.
+      You were bluffing.
       """
   })
 }
@@ -375,6 +377,27 @@ test "asking with nothing to show is refused, and deals nothing" with scenarios 
     text = transcript(arguments, typed.join("\n"))
     expect text.count(refusal) == 1 and not text.contains("Flash 2")
     expect standings(text).contains("You 98")
+  })
+}
+
+test "a showdown only names those who bluffed in that flash" with scenarios {
+  with_game(() => {
+    (first, second) = transcript("--seed 56", side_pot_game.join("\n")).cut_text("=== Flash 2")
+    expect not first.contains("bluffing")
+    expect second?.count("bluffing") == 1
+      and second?.contains("\nCal was bluffing.\n\n{question}") == true
+  })
+}
+
+test "a showdown ends with the bluffers in seat order" with scenarios {
+  with_game(() => {
+    expect transcript("--seed 7 --flashes 3", "raise 30\nquit\n").contains("""
+      Ivo heard it first, but dropped out!
+      You were bluffing.
+      Rosa was bluffing.
+
+      You head down the hill
+      """)
   })
 }
 

@@ -89,6 +89,10 @@ fn winnings(end: Showdown, seat: Seat) -> Text? {
   "{does(seat, "win")} {payers.sum(rival => end.losses[rival][seat])}: {parts.join(", ")}."
 }
 
+pub fn bluffing(seat: Seat) -> Text {
+  "{names[seat]} {if seat == you { "were" } else { "was" }} bluffing."
+}
+
 // Lookouts with equal chips share a place.
 pub fn standings(chips: [Chips; seats]) -> Text {
   var rows = List<List<Text>>()

@@ -125,8 +125,10 @@ fn Session.play_flash(edit self) {
     Console.print(narration.last_move(@game.flash.betting))
   }
 
-  @finished.push(Review(@game.number, @game.flash))
   Console.print("\n--- Showdown ---\n{narration.showdown(@game.flash.showdown())}")
+  latest = Review(@game.number, @game.flash)
+  for seat in latest.bluffers() { Console.print(narration.bluffing(seat)) }
+  @finished.push(latest)
 }
 
 // The whims are as the last rival's turn left them, or as they were at the start if there's been

@@ -95,9 +95,11 @@ test "the player is told their own count and the real hints, and shown their own
     == 1 + turns.size + Set.of(turns.map(move => move.round).filter(round => round > 0)).size
 }
 
-test "a flash ends with its whole showdown, printed once" (weather: u32) {
-  end = played_flash(weather).showdown()
-  expect Stdout.out.utf8_lossy().cut_text("--- Showdown ---\n").1 == "{narration.showdown(end)}\n"
+test "a flash ends with its whole showdown, printed once, and then its bluffers" (weather: u32) {
+  flash = played_flash(weather)
+  bluffers = Review(1, flash).bluffers().map(seat => "{narration.bluffing(seat)}\n").join("")
+  expect Stdout.out.utf8_lossy().cut_text("--- Showdown ---\n").1
+    == "{narration.showdown(flash.showdown())}\n{bluffers}"
 }
 
 // Everyone drops out of each flash. Returns where its strikes were.

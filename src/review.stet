@@ -41,6 +41,10 @@ fn count_tells(turns: [Turn], seat: Seat) -> Tells {
 
 fn is_facing_a_bet(turn: Turn, seat: Seat) -> Bool { turn.move.seat == seat and turn.move.owed > 0 }
 
+pub fn Review.bluffers(self) -> List<Seat> {
+  valley.everyone.filter(seat => @tells[seat].bluffs > 0)
+}
+
 pub fn Review.report(self) -> Text {
   var lines: List<Text> = ["--- Flash {@number} in review ---"]
   for round in 0..=@hints.size {
