@@ -90,7 +90,8 @@ Ivo      0       0      1        1
 Rosa     0       0      1        1
 ```
 
-Each showdown ends by naming those who bluffed.
+Each showdown ends by naming those who bluffed. Unless you quit, the game ends with the last flash's
+review and the tells.
 
 ## What's proved
 

@@ -103,7 +103,7 @@ test "the count that you're told is the one that the showdown gives you" with sc
   with_game(() => {
     lines = transcript("--seed 7", "drop\n\n".repeat(15)).lines()
     told = lines.filter(line => line.starts_with("Lightning!"))
-    shown = lines.filter(line => line.starts_with("You  "))
+    shown = lines.filter(line => line.starts_with("You  ") and line.contains(" s "))
     expect told.size == 15 and shown.size == 15
     for at, line in told { expect line.words().get(3) == shown[at].words().get(1) }
   })
@@ -328,6 +328,8 @@ test "a review in mid-flash shows the flash before, and a number goes further ba
         You call 19. (11 s, <1%)
       """
     expect shown[1] == shown[0]
+    text = transcript("--seed 7 --flashes 3", typed.join("\n"))
+    expect text.count("--- Showdown ---") == 3 and text.count("in review") == 2
   })
 }
 
@@ -398,6 +400,55 @@ test "a showdown ends with the bluffers in seat order" with scenarios {
 
       You head down the hill
       """)
+  })
+}
+
+test "the last showdown is followed by its review and the tells" with scenarios {
+  with_game(() => {
+    text = transcript("--seed 2 --flashes 1", "drop\n")
+    expect text.lines()[..text.lines().size - 6].join("\n").ends_with("""
+      Ada wins 8: 2 from you, 2 from Cal, 2 from Ivo, 2 from Rosa.
+      Ada was bluffing.
+
+      --- Flash 1 in review ---
+        Ada bets 6. (10 s, 16%, a bluff)
+        Cal drops out. (13 s, 0%)
+        Ivo drops out. (16 s, 0%)
+        Rosa drops out. (15 s, 4%)
+        You drop out. (12 s, 25%)
+
+            bets  bluffs  faced  dropped
+      You      0       0      1        1
+      Ada      1       1      0        0
+      Cal      0       0      1        1
+      Ivo      0       0      1        1
+      Rosa     0       0      1        1
+
+      The storm has passed.
+      """)
+    expect final_chips(text) == 500 and replay_options(text) == "--seed 2 --flashes 1"
+  })
+}
+
+test "going broke brings the review and the tells too" with scenarios {
+  with_game(() => {
+    lines = transcript("--seed 7", "all in\n").lines()
+    blocks = lines.split_where(line => line.is_empty()).list()
+    [review, tells, farewell] = blocks.last_items(3) else panic("too little was printed")
+    expect review[0] == "--- Flash 1 in review ---"
+    expect review.has("  You raise by 92, all in! (11 s, 1%, a bluff)")
+    expect review.has("  Rosa calls 92, all in! (6 s, 26%)")
+    expect review.last_items(2).map(line => line.first_bytes(7)) == ["Hint 1:", "Hint 2:"]
+    expect rows_of(tells.join("\n")).starts_with("You 1 1 1 0, ")
+    expect farewell[0].starts_with("You're out of chips")
+  })
+}
+
+test "nothing is reviewed unasked after quitting, even in the last flash" with scenarios {
+  input = each("", "drop\n", "drop\n\n", "call\ncall\ncall\n\ndrop\n\n") + each("quit\n", "")
+  with_game(() => {
+    text = transcript("--seed 7 --flashes 3", input)
+    expect not text.contains("in review") and not text.contains("faced  dropped")
   })
 }
 

@@ -81,6 +81,11 @@ fn Session.play_storm(edit self) {
     @play_flash()
   }
 
+  // No question follows the last showdown, so the player had no way to ask for these.
+  if @game.ending(you) is not none and not @has_quit {
+    Console.print("\n{review.answer(:latest, @finished)}\n\n{review.tells_table(@finished)}")
+  }
+
   Console.print("\n{farewell(@game.ending(you))}")
   Console.print(narration.standings(@game.flash.showdown().chips))
 }

@@ -166,6 +166,7 @@ test "the storm ends when the player has every chip" {
   session.play_storm()
   expect session.game.number == 1
   expect has_ended_with("Every chip in the valley is yours!", [500, 0, 0, 0, 0])
+  expect Stdout.out.contains("\n\n--- Flash 1 in review ---\n")
 }
 
 test "each prompt gives the pot and the price of the player's own turn" (weather: u32) {
