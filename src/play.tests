@@ -182,3 +182,160 @@ test "each prompt gives the pot and the price of the player's own turn" (weather
     chips -= turn.owed
   }
 }
+
+const move_lines: List<Text> = ["call", "call", "call", "drop", "bet 6", "raise 30", "all in", ""]
+
+// Enough lines for a short storm. Some will be refused, and a blank line follows each of them.
+fn drawn_lines(seed: u64) -> List<Text> {
+  var rng = random.new(seed)
+  List.filled_by(40, _ => copy move_lines[rng.below(move_lines.size)]).flat_map(line => [line, ""])
+}
+
+// All that was printed, cut at each question. The nth piece is the reply to the nth typed line.
+fn replies() -> List<Text> {
+  var pieces: List<Text> = [""]
+  for line in Stdout.out.utf8_lossy().lines() {
+    pieces[pieces.size - 1].add("{line}\n")
+    if line.ends_with("or drop?") or line.starts_with("Press Enter for") { pieces.push("") }
+  }
+
+  pieces
+}
+
+test "with or without asking, the same moves play the same game, word for word" (seed: u64) {
+  request = each("odds", "review", "review 1", "review x", "tells")
+  lines = drawn_lines(seed)
+  _ = played_storm(2, seed, lines.map(line => "{line}\n").join("") + "quit\n")
+  plain = replies()
+  _ = played_storm(2, seed, lines.map(line => "{request}\n{line}\n").join("") + "{request}\nquit\n")
+  asked = replies()
+  expect asked.size == 2 * plain.size - 1
+  for at, reply in plain { expect asked[2 * at] == reply }
+}
+
+test "in flashes that the player can't tell apart, asking gets the same answers" {
+  set_time_limit(120s)
+  var earlier = Map<Knowledge, Text>(), late_comparisons = 0
+  start = played_storm(2, seed: 7, "drop\nquit\n")
+  for weather in 0..600 {
+    // The first flash is always the same one, and the second has other weather each time.
+    var session = Session { ..start, game: Game(1, random.new(1 + weather)), has_quit: false }
+    Stdin.input = copy "odds\nreview\nreview 2\ntells\ncall\n".repeat(20).bytes
+    Stdout.out.clear()
+    session.play_flash()
+    flash = session.game.flash
+    pieces = replies()
+    var turns = 0
+    for at, move in flash.betting.moves {
+      if move.seat != you { continue }
+      told = pieces[5 * turns + 1..5 * turns + 5].join("")
+      turns += 1
+      if earlier.put(knowledge(flash, you, move.round, at), told) is some(other) {
+        expect told == other
+        if move.round == 2 { late_comparisons += 1 }
+      }
+    }
+  }
+
+  expect late_comparisons > 5
+}
+
+// A line of a review, as a player would read it.
+data Noted { words: Text, seat: Seat, count: Text, chance: Text, is_bluff: Bool }
+
+fn read_noted(line: Str) -> Noted? {
+  (words, rest) = line.cut_text(" (")
+  notes = (try rest).trim_suffix(")").split(',').map(note => note.trim())
+  seat = valley.everyone.first_where(at => words.starts_with("  {cast.names[at]} "))
+  Noted {
+    words,
+    seat: seat else panic("nobody made this move"),
+    count: notes[0],
+    chance: notes[1],
+    is_bluff: notes[2..] == ["a bluff"],
+  }
+}
+
+// A review has the lines that were printed in play, and the player's chances are what `odds` said.
+fn check_against_play(review_lines: [Str], play: Str) {
+  var lines = List<Str>(), chances = List<Text>(), by_bets = ""
+  for line in play.lines() {
+    if line.starts_with("You ") and line.ends_with("%") { by_bets = line.words().last() else "" }
+    if line.starts_with("  You ") { chances.push(by_bets) }
+    if line.starts_with("Hint ") or (line.starts_with("  ") and not line.ends_with("by bets")) {
+      lines.push(line)
+    }
+  }
+
+  expect review_lines.map(line => line.cut_text(" (").0) == lines
+  noted = review_lines.filter_map(line => read_noted(line))
+  expect noted.size == lines.count(line => not line.starts_with("Hint "))
+  expect noted.filter(move => move.seat == you).map(move => move.chance) == chances
+}
+
+// Checks each count against the showdown's table, and each bluff against the printed chance. Adds
+// the flash to the tells, and returns the lines that should name its bluffers.
+fn check_against_showdown(review_lines: [Str], end: Str, edit tells: [[Int; 4]; seats]) -> Text {
+  rows = end.lines().filter(line => line.contains(" m  "))
+  var lookouts = rows.size, has_bet = false, has_bluffed = [false; seats]
+  for line in review_lines {
+    move = read_noted(line) else {
+      has_bet = false
+      continue
+    }
+
+    expect rows.any(
+      row => row.words().list()[..3].join(" ") == "{cast.names[move.seat]} {move.count}"
+    )
+    is_bet = move.words.contains(" bet") or move.words.contains(" raise")
+    is_drop = move.words.contains(" drop")
+    number = move.chance.trim_chars(ascii_set("<>%")).to_int() else panic("no chance")
+    expect move.is_bluff == (is_bet and number * lookouts < 100)
+    for column, counts in [is_bet, move.is_bluff, has_bet, has_bet and is_drop] {
+      if counts { tells[move.seat][column] += 1 }
+    }
+
+    if move.is_bluff { has_bluffed[move.seat] = true }
+    if is_bet { has_bet = true }
+    if is_drop { lookouts -= 1 }
+  }
+
+  named = valley.everyone.filter(seat => has_bluffed[seat])
+  named
+    .map(seat => if seat == you {
+      "\nYou were bluffing."
+    } else {
+      "\n{cast.names[seat]} was bluffing."
+    })
+    .join("")
+}
+
+test "the reviews, the bluffers and the tells agree with what was printed in play" {
+  set_time_limit(120s)
+  var flashes = 0, bluffs = 0
+  for seed in 0..200 {
+    input = drawn_lines(u64(seed)).map(line => "odds\n{line}\n").join("") + "odds\nquit\n"
+    session = played_storm(6, u64(seed), input)
+    text = Stdout.out.utf8_lossy()
+    var tells = [[0; 4]; seats]
+    for at, printed in text.split_text("\n=== Flash ").list()[1..] {
+      (play, some(rest)) = printed.cut_text("--- Showdown ---\n") else panic("no showdown")
+      [results, winnings, ..] = rest.split_text("\n\n").list() else panic("no winnings")
+      report = review.answer(:numbered(at + 1), session.finished)
+      expect report.lines()[0] == "--- Flash {at + 1} in review ---"
+      check_against_play(report.lines()[1..], play)
+      named = check_against_showdown(report.lines()[1..], results, edit tells)
+      expect winnings.ends_with(named) and winnings.count("bluffing") == named.count("bluffing")
+      flashes += 1
+    }
+
+    for seat, row in review.answer(:tells, session.finished).lines()[1..] {
+      expect row.words().list()[1..].map(cell => cell.to_int() else panic("no number"))
+        == tells[seat]
+    }
+
+    bluffs += tells.sum(row => row[1])
+  }
+
+  expect flashes > 500 and bluffs > 200
+}
