@@ -18,12 +18,25 @@ pub type Flash {
   claim every hint in @hints { hint.allows(@strike) }
   // Nothing that happens in the betting moves the strike or changes a hint.
   claim every method { @strike == old @strike and @hints == old @hints }
+  claim @before_moves.size == @betting.moves.size
+  // Nothing that happens later changes what a lookout is remembered to have known at a move.
+  claim every method {
+    every at in 0..(old @betting).moves.size {
+      at < @betting.moves.size and identical(@known_at(at), (old self).known_at(at))
+    }
+  }
+
+// What the maker of one of the flash's moves is remembered to have known.
+spec fn Flash.known_at(self, at: Int) -> View? {
+  @view_at(try @before_moves.get(at), (try @betting.moves.get(at)).seat)
+}
 
 pub spec fn Flash.has_same_strike(self, other: Flash) -> Bool { @strike == other.strike }
 
 pub spec fn Flash.has_same_hints(self, other: Flash) -> Bool { @hints == other.hints }
 
 pub fn Flash.new(take betting: Betting, edit weather: Rng) -> Flash {
+  require betting.moves.is_empty()
   claim identical(result.betting, old betting)
 
   // The strike is drawn once and kept, so it's spread just as `draw_strike` spreads it.
@@ -69,6 +82,11 @@ pub proof fn view_keeps_secrets(a: Flash, b: Flash, seat: Seat) {
 }
 
 pub fn Flash.act(edit self, action: Action) {
+  // What's remembered is the view that the lookout had on that turn.
+  claim if succeeds and (old @betting).turn() is some(seat) {
+    @known_at((old @betting).moves.size) is some(known) and identical(known, (old self).view(seat))
+  }
+
   before = @betting
   @betting.act(action)
   @before_moves.push(before)
@@ -89,6 +107,10 @@ pub data Turn { move: Move, view: View }
 pub fn Flash.turns(self) -> List<Turn> {
   require @betting.is_over()
   proved require @betting.is_over()
+  claim result.size == @betting.moves.size
+  claim every at, turn in result {
+    turn.move == @betting.moves[at] and @known_at(at) is some(known) and identical(turn.view, known)
+  }
 
   List.filled_by(@before_moves.size, at => {
     move = @betting.moves[at]

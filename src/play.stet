@@ -227,6 +227,11 @@ fn Session.obey(edit self, line: Str) -> Bool {
       and (command == :act(action) or (command is :quit and action is :drop))
   }
 
+  // Asking is free: it uses up no turn, no chips and no random numbers.
+  claim if last commands.parse returned command and command is :odds | :look_back(_) {
+    identical(self, old self) and (fails or not result)
+  }
+
   command = commands.parse(line, @game.flash.betting, you)
   match command {
     :act(action) => @game.act(action)

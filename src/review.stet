@@ -24,6 +24,7 @@ pub type Review {
 pub fn Review.new(number: FlashNumber, flash: Flash) -> Review {
   require flash.betting.is_over()
   proved require flash.betting.is_over()
+  claim identical(result.turns, flash.turns())
 
   turns = flash.turns()
   tells = arrays.map(valley.everyone, seat => count_tells(turns, seat))
@@ -63,7 +64,15 @@ fn annotated(turn: Turn) -> Text {
   "{narration.move_line(turn.move)} ({notes})"
 }
 
-fn chance(turn: Turn) -> F64 { odds.chances(turn.view)[turn.view.seat] }
+fn chance(turn: Turn) -> F64 {
+  // A chance is weighed from what the move's maker knew then, with no hindsight.
+  claim odds.chances.calls.size == 1
+  claim last odds.chances(view) returned chances
+    and identical(view, turn.view)
+    and identical(result, chances[view.seat])
+
+  odds.chances(turn.view)[turn.view.seat]
+}
 
 fn is_bluff(turn: Turn) -> Bool {
   turn.move.action is :raise(_)
