@@ -13,7 +13,8 @@ and pays the pot.
     tmp/main --seed 7 --flashes 5    # the storm below
 
 Type `check`, `call`, `bet N`, `raise N` (by N, on top of the call), `all in` or `drop`. There are
-also `map`, `help` and `quit`. Between flashes, press Enter alone to go on.
+also `map`, `odds`, `review`, `tells`, `help` and `quit`. Between flashes, press Enter alone to go
+on.
 
 ```text
 Lightning! You count 11 seconds, and then comes a long roll of thunder.
@@ -124,6 +125,12 @@ These hold for every call that returns. Tests, not proofs, show that the game do
   that they decided on. That those numbers aren't the strike's or another rival's is only tested.
 - **Your side.** During a flash, the ring is drawn from your own count and the hints so far, and
   your move is the one that your line was read as. The drawing and the reading are only tested.
+- **Asking.** On your turn, a line that's read as `odds`, `review` or `tells` changes nothing in the
+  game. The odds are worked out from your own count, the hints so far and the bets, and a flash
+  can't be put up for review until its betting is over. The answers themselves are only tested.
+- **No hindsight.** What's kept for each move of a review is just what its maker could see on that
+  turn, whatever happens later, and the move's chance is weighed from that alone. That this chance
+  is the one that's printed, and that yours is what `odds` showed you, are only tested.
 - **The seed.** Its line isn't printed until the game is over. That no earlier line shows it, and
   that a new game has too many seeds to try them all, are only tested. The random numbers aren't
   cryptographic, and a short `--seed` of your own can be worked out from a few showdowns.
@@ -137,7 +144,11 @@ These hold for every call that returns. Tests, not proofs, show that the game do
 - The turns, prices and limits, against a plain model of the betting, and the payouts, against a
   model of poker's side pots.
 - That nothing printed before the showdown tells you more than your count, the hints and the bets,
-  by comparing 600 flashes line by line.
+  by comparing 600 flashes line by line, and the answers to `odds`, `review` and `tells` in 600 more.
+- That the same moves play the same game, word for word, if you ask at every question.
+- That a review has the lines that were printed in play and the showdown's counts, and that the
+  bluffs, the lines that name the bluffers and the tells follow from it, by reading back 200 storms.
+- The numbers that `odds` gives, side pots included, on a few examples.
 - That the rivals make only legal bets, bluff, and beat players who ignore the map. That they don't
   drop out of a sure profit or play for a sure loss, side pots included, in 1,000 flashes.
 - That the winnings lines give every chip that changed hands and no others, nearest winner first,

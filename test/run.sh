@@ -28,3 +28,15 @@ grep -q "I don't know that one" out
 { echo drop; head -c 1000000 /dev/zero | LC_ALL=C tr '\0' '\377'; } | "$PROGRAM" --seed 7 > out
 [ "$(grep -c '^=== Flash' out)" = 1 ]
 grep -q 'Nothing was dealt' out
+
+# The longest storm can be asked about at every question, and its first flash is still kept.
+always "odds
+review 1
+tells
+drop" | "$PROGRAM" --seed 7 --flashes 9223372036854775807 > out
+grep -q "You're out of chips" out
+[ "$(grep -c -e '--- Flash 1 in review ---' out)" -gt 15 ]
+
+# A huge number is no flash.
+{ echo drop; printf 'review '; head -c 1000000 /dev/zero | tr '\0' '1'; } | "$PROGRAM" --seed 7 > out
+grep -q 'Only a finished flash can be reviewed' out
