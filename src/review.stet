@@ -1,5 +1,4 @@
 // Looks back over the flashes that are finished.
-import arrays
 import unicode
 import ./cast { names }
 import ./chart
@@ -8,7 +7,7 @@ import ./game { FlashNumber }
 import ./hints { Hint }
 import ./narration
 import ./odds
-import ./valley { Seat, seats }
+import ./valley { Seat }
 
 // `faced` counts the turns with something to call, and `dropped` those of them that were given up.
 data Tells { bets: Int, bluffs: Int, faced: Int, dropped: Int }
@@ -18,7 +17,7 @@ pub type Review {
   number: FlashNumber,
   turns: List<Turn>,
   hints: List<Hint>,
-  tells: [Tells; seats],  // These are counted once, since finding a bluff means weighing the bets.
+  tells: List<Tells>,  // Each seat's are counted once, since finding a bluff takes some work.
 }
 
 pub fn Review.new(number: FlashNumber, flash: Flash) -> Review {
@@ -27,7 +26,7 @@ pub fn Review.new(number: FlashNumber, flash: Flash) -> Review {
   claim identical(result.turns, flash.turns())
 
   turns = flash.turns()
-  tells = arrays.map(valley.everyone, seat => count_tells(turns, seat))
+  tells = valley.everyone.map(seat => count_tells(turns, seat))
   Review { number, turns, hints: flash.public_hints(), tells }
 }
 
