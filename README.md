@@ -144,7 +144,8 @@ These hold for every call that returns. Tests, not proofs, show that the game do
 - The turns, prices and limits, against a plain model of the betting, and the payouts, against a
   model of poker's side pots.
 - That nothing printed before the showdown tells you more than your count, the hints and the bets,
-  by comparing 600 flashes line by line, and the answers to `odds`, `review` and `tells` in 600 more.
+  by comparing 600 flashes line by line, and the answers to `odds`, `review` and `tells` in 600
+  more.
 - That the same moves play the same game, word for word, if you ask at every question.
 - That a review has the lines that were printed in play and the showdown's counts, and that the
   bluffs, the lines that name the bluffers and the tells follow from it, by reading back 200 storms.

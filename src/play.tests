@@ -203,6 +203,7 @@ fn replies() -> List<Text> {
 }
 
 test "with or without asking, the same moves play the same game, word for word" (seed: u64) {
+  set_time_limit(120s)
   request = each("odds", "review", "review 1", "review x", "tells")
   lines = drawn_lines(seed)
   _ = played_storm(2, seed, lines.map(line => "{line}\n").join("") + "quit\n")

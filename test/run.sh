@@ -38,5 +38,5 @@ grep -q "You're out of chips" out
 [ "$(grep -c -e '--- Flash 1 in review ---' out)" -gt 15 ]
 
 # A huge number is no flash.
-{ echo drop; printf 'review '; head -c 1000000 /dev/zero | tr '\0' '1'; } | "$PROGRAM" --seed 7 > out
+{ echo drop; printf 'review '; head -c 1000000 /dev/zero | tr '\0' 1; } | "$PROGRAM" --seed 7 > out
 grep -q 'Only a finished flash can be reviewed' out
