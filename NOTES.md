@@ -1,5 +1,11 @@
 # Notes
 
+## Open question
+- Is it all right that doubt only changes between flashes? It was asked for "while I've made at
+  least two bluffs in this storm", which could include the flash being played. But whether a bet is
+  a bluff depends on my count, so a rival who acted on that before the showdown would break rule 5.
+  So a flash's bets only count once it's finished, as they do in the tells.
+
 ## Rules that must always hold
 1. All five counts come from one strike, which is fixed before the first bet and never moves.
 2. No chip is ever made or lost, and nobody stakes chips that they don't have.
@@ -16,6 +22,9 @@
 12. Asking is free. With or without those commands, the same moves play the same game.
 13. A review has no hindsight. A move's chance comes only from what its maker knew then, so mine is
     what `odds` showed me on that turn.
+14. All that doubt ever does to a rival's move is turn dropping out into a call, and only when the
+    latest bet or raise is mine.
+15. A storm in which I bluff once at most plays as it would without doubt, word for word.
 
 ## Other rules
 - One of the five lookouts is a person, and the computer plays the other four.
@@ -33,6 +42,14 @@
   that flash, and then to the first seat clockwise, starting with the player's.
 - A rival weighs each side pot. They never drop out of a sure profit or call for a sure loss, and
   only bluff if they'd expect to gain once everyone who isn't all in had dropped out.
+- My rivals doubt me for the whole of a flash if, in the storm's finished flashes, I made at least
+  two bluffs, and those are more than a third of my bets and raises. Two in one flash count as two.
+  They never doubt each other.
+- While they doubt me and the latest bet or raise is mine, a rival needs half of their usual return
+  to call: Ada 0.5 times the price, Cal 0.45, Ivo 0.6 and Rosa 0.3. That goes for the whole price,
+  even if part of it is a rival's bet that I raised.
+- A flash in which I'm doubted has "Your rivals doubt your bets." between its "Pot" line and
+  "Lightning!", even if the ante put me all in. A review doesn't have that line.
 - Each hint has a new question and a new landmark, and rules out at least a fifth of the places that
   the hints so far had left. It may still miss your ring.
 - Every showdown shows the count of everyone who was dealt in, even if all but one dropped out.
