@@ -91,6 +91,11 @@ pub fn Betting.pot(self) -> Int { @players.sum(player => player.stake) }
 
 pub fn Betting.still_in(self) -> List<Seat> { valley.everyone.filter(seat => @players[seat].is_in) }
 
+// Whoever made the flash's latest bet or raise, or none if there hasn't been one.
+pub fn Betting.last_raiser(self) -> Seat? {
+  @moves.last_where(move => move.action is :raise(_))?.seat
+}
+
 fn Betting.highest_stake(self) -> Chips {
   var highest: Chips = 0
   for player in @players { highest = max(highest, player.stake) }

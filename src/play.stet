@@ -103,7 +103,7 @@ fn Session.play_flash(edit self) {
   claim if succeeds { @game.flash.betting.is_over() }
 
   // A rival is only ever asked to decide from the view that the flash gave for their own seat.
-  claim before Rival.decide(rival, view, _) {
+  claim before Rival.decide(rival, view, _, _) {
     last Flash.view returned view and cast.rival_at(view.seat) == rival
   }
 
@@ -149,14 +149,14 @@ fn Session.take_rival_turn(edit self) uses nothing {
   claim Betting.act.calls.size == 1 and Rival.decide.calls.size == 1
 
   // The rival's own whims are used up, and no other seat's are.
-  claim any Rival.decide(_, view, left) returned _ { identical(left, @whims[view.seat]) }
+  claim any Rival.decide(_, view, _, left) returned _ { identical(left, @whims[view.seat]) }
   claim every seat in 0..seats {
     (old @game).flash.betting.turn() == seat or identical(@whims[seat], (old @whims)[seat])
   }
 
   seat = @game.flash.betting.turn() else panic("it's nobody's turn")
   rival = cast.rival_at(seat) else panic("it's the player's turn")
-  action = rival.decide(@game.flash.view(seat), edit @whims[seat])
+  action = rival.decide(@game.flash.view(seat), none, edit @whims[seat])
   @game.act(action) catch _ { panic("a rival broke the rules of betting") }
 }
 

@@ -1,7 +1,9 @@
-// The computer lookouts. Each decides from its own View and a whim, and is given nothing else.
+// The computer lookouts. Each decides from its own View, whom it doubts and a whim, and is given
+// nothing else.
 import random { Rng }
 import ./betting { Action }
 import ./odds { Odds, Payout }
+import ./valley { Seat }
 import ./view { View }
 
 // `bluffing` is how often they bluff when everything favors it, and `caution` is how many times the
@@ -13,7 +15,7 @@ pub table Rival | bluffing: F64 | caution: F64 | sizing: F64 {
   rosa          | 0.25          | 0.6          | 0.5
 }
 
-pub fn Rival.decide(self, view: View, edit whims: Rng) -> Action uses nothing {
+pub fn Rival.decide(self, view: View, doubted: Seat?, edit whims: Rng) -> Action uses nothing {
   weighed = odds.weigh(view)
   if view.betting.raise_limits(view.seat) is some((least, most))
       and (is_worth_raising(view, weighed.chance, edit whims)
@@ -24,12 +26,15 @@ pub fn Rival.decide(self, view: View, edit whims: Rng) -> Action uses nothing {
     return :raise(wanted.round().to_int_clamped(least, most))
   }
 
-  if @is_worth_calling(F64(view.betting.owed(view.seat)), weighed.call) { :call } else { :drop }
+  price = F64(view.betting.owed(view.seat))
+  is_doubtful = doubted is some(seat) and view.betting.last_raiser() == seat
+  if @is_worth_calling(price, weighed.call, is_doubtful) { :call } else { :drop }
 }
 
-// Caution only comes into it when a call could either gain or lose.
-fn Rival.is_worth_calling(self, price: F64, payout: Payout) -> Bool {
-  payout.least >= price or (payout.most >= price and payout.expected >= @caution * price)
+// Caution only comes into it when a call could either gain or lose. Doubting the bet halves it.
+fn Rival.is_worth_calling(self, price: F64, payout: Payout, is_doubtful: Bool) -> Bool {
+  caution = if is_doubtful { @caution / 2.0 } else { @caution }
+  payout.least >= price or (payout.most >= price and payout.expected >= caution * price)
 }
 
 // A strong hand sometimes lies low, or else a check would always be safe to bet into.

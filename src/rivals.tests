@@ -11,16 +11,17 @@ fn view_after(count: Count, actions: [Action]) -> View {
   View { seat: 0, count, hints: [], betting }
 }
 
-fn Rival.decisions(self, view: View) -> List<Action> {
+fn Rival.decisions(self, view: View, doubted: Seat? = none) -> List<Action> {
   var whims = random.new(1)
-  List.filled_by(200, _ => @decide(view, edit whims))
+  List.filled_by(200, _ => @decide(view, doubted, edit whims))
 }
 
 test "a sure winner never drops out, and a sure loser never calls a bet" {
   rival = each(Rival.all)
   bets = [Action.raise(each(2, 98)), :drop, :drop, :drop]
-  expect not rival.decisions(view_after(1, bets)).has(:drop)
-  expect not rival.decisions(view_after(20, bets)).has(:call)
+  doubted: Seat? = each(none, 1)
+  expect not rival.decisions(view_after(1, bets), doubted).has(:drop)
+  expect not rival.decisions(view_after(20, bets), doubted).has(:call)
 }
 
 test "everyone sometimes bluffs with a sure loser, Cal most and Ivo least" {
@@ -55,8 +56,9 @@ test "nobody bluffs for a pot that an all-in lookout is sure to win" {
   expect each(Rival.all).decisions(view).all(action => action is :drop)
 }
 
-fn callers_for_50(least: F64, expected: F64, most: F64) -> List<Rival> {
-  Rival.all.filter(rival => rival.is_worth_calling(50.0, Payout { least, expected, most }))
+fn callers_for_50(least: F64, expected: F64, most: F64, is_doubtful: Bool = false) -> List<Rival> {
+  payout = Payout { least, expected, most }
+  Rival.all.filter(rival => rival.is_worth_calling(50.0, payout, is_doubtful))
 }
 
 test "caution decides a close call, but not one that's sure to gain or to lose" {
@@ -64,6 +66,14 @@ test "caution decides a close call, but not one that's sure to gain or to lose" 
   expect callers_for_50(0.0, 35.0, 100.0) == [:rosa]
   expect callers_for_50(51.0, 51.0, 51.0) == Rival.all
   expect callers_for_50(49.0, 49.0, 49.0).is_empty()
+}
+
+test "a doubted bet needs just half of the usual return, unless it's a sure loss" {
+  (rival, needed) =
+    each((Rival.ada, 25.0), (Rival.cal, 22.5), (Rival.ivo, 30.0), (Rival.rosa, 15.0))
+  expect callers_for_50(0.0, needed, 100.0, is_doubtful: true).has(rival)
+  expect not callers_for_50(0.0, needed - 0.01, 100.0, is_doubtful: true).has(rival)
+  expect callers_for_50(49.0, 49.0, 49.0, is_doubtful: true).is_empty()
 }
 
 fn played(take betting: Betting, action: Action) -> Betting {
@@ -122,29 +132,62 @@ fn turns_facing_a_bet(seed: Int) -> List<View> {
 
 test "whatever the stacks, nobody passes up a sure profit or plays for a sure loss" {
   set_time_limit(120s)
+  is_doubting = each(false, true)
   var whims = random.new(1), profits = 0, losses = 0, idle_bluffs = 0
   for seed in 0..1000 {
     for view in turns_facing_a_bet(seed) {
+      doubted = if is_doubting { view.betting.last_raiser() } else { none }
       if is_sure(view, :call, [:call, :drop], chips => chips > 0) {
-        expect Rival.all.all(rival => rival.decide(view, edit whims) is not :drop)
+        expect Rival.all.all(rival => rival.decide(view, doubted, edit whims) is not :drop)
         profits += 1
       }
 
       if is_sure(view, :call, [:call, :drop], chips => chips < 0) {
-        expect Rival.all.all(rival => rival.decide(view, edit whims) is not :call)
+        expect Rival.all.all(rival => rival.decide(view, doubted, edit whims) is not :call)
         losses += 1
       }
 
       // A raise has to have some hope of paying if it scares off everyone who can drop out.
       if view.betting.raise_limits(view.seat) is some((least, _))
           and is_sure(view, :raise(least), [:drop], chips => chips < 0) {
-        for _ in 0..20 { expect Rival.cal.decide(view, edit whims) is not :raise(_) }
+        for _ in 0..20 {
+          expect Rival.cal.decide(view, doubted, edit whims) is not :raise(_)
+        }
+
         idle_bluffs += 1
       }
     }
   }
 
   expect profits > 100 and losses > 100 and idle_bluffs > 20
+}
+
+// A rival's move, and the next of their whims after it.
+fn Rival.outcome(self, view: View, doubted: Seat?, seed: Int) -> (Action, F64) {
+  var whims = random.new(seed)
+  action = @decide(view, doubted, edit whims)
+  (action, whims.float())
+}
+
+test "doubt only turns dropping out into a call, and only against the latest bet or raise" {
+  set_time_limit(120s)
+  var changes = Map<Rival, Int>()
+  for seed in 0..200 {
+    rival = Rival.all[seed % Rival.all.size]
+    for view in turns_facing_a_bet(seed) {
+      bettors = view.betting.moves.filter(move => move.action is :raise(_)).map(move => move.seat)
+      (usual, usual_whim) = rival.outcome(view, none, seed)
+      for seat in 0..seats {
+        (action, whim) = rival.outcome(view, seat, seed)
+        expect whim == usual_whim
+        if action == usual { continue }
+        expect usual is :drop and action is :call and bettors.last() == seat
+        changes.increment(rival)
+      }
+    }
+  }
+
+  expect changes.size == Rival.all.size and changes.all((_, times) => times > 5)
 }
 
 // Ways to play without looking at the map.
@@ -175,7 +218,11 @@ fn gain(habit: Habit, chips: [Chips; seats], seed: u32) -> Int {
 
     view = flash.view(seat)
     flash.act(
-      if seat == 0 { habit.decide(view) } else { Rival.all[seat - 1].decide(view, edit whims) }
+      if seat == 0 {
+        habit.decide(view)
+      } else {
+        Rival.all[seat - 1].decide(view, none, edit whims)
+      }
     )
   }
 
