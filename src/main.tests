@@ -168,14 +168,13 @@ test "a lookout who wins a side pot has a line, even if they lost more than that
 
 test "three winners have three lines, nearest first" with scenarios {
   with_game(() => {
-    text = transcript("--seed 503", "all in\n\n".repeat(12) + "all in\nquit\n")
-    expect text.count("--- Showdown ---") == 13
+    text = transcript("--seed 10193", "all in\n\n".repeat(8) + "all in\nquit\n")
+    expect text.count("--- Showdown ---") == 9
     expect last_payout(text) == """
-      Cal +54, Ada -14, Ivo +101, You -141
-      Cal wins 54: 18 from you, 18 from Ada, 18 from Ivo.
-      Ada wins 4: 2 from you, 2 from Ivo.
-      Ivo wins 121: 121 from you.
-      You were bluffing.
+      Ivo +216, Ada -60, Cal -20, You -136
+      Ivo wins 216: 72 from you, 72 from Ada, 72 from Cal.
+      Ada wins 12: 6 from you, 6 from Cal.
+      Cal wins 58: 58 from you.
       """
   })
 }
@@ -449,6 +448,107 @@ test "nothing is reviewed unasked after quitting, even in the last flash" with s
   with_game(() => {
     text = transcript("--seed 7 --flashes 3", input)
     expect not text.contains("in review") and not text.contains("faced  dropped")
+  })
+}
+
+const doubt_line = "Your rivals doubt your bets."
+
+// What was printed of each flash before its showdown.
+fn flashes_of(text: Str) -> List<Text> {
+  text.split_text("\n=== Flash ").list()[1..].map(rest => copy rest.cut_text("--- Showdown ---").0)
+}
+
+// Whether each flash has the line, which mustn't be anywhere else.
+fn doubts(text: Str) -> List<Bool> {
+  found = flashes_of(text).map(flash => flash.lines()[2] == doubt_line)
+  expect text.count(doubt_line) == found.count(has_line => has_line)
+  found
+}
+
+// A flash's moves, as in "Cal bets 9. Ivo drops out."
+fn moves_in(number: Int, text: Str) -> Text {
+  flash = flashes_of(text)[number - 1]
+  flash.lines().filter(line => line.starts_with("  ")).map(line => line.trim()).join(" ")
+}
+
+const one_bet_a_flash = "bet 2\ndrop\n\nbet 2\ndrop\n\nbet 2\ndrop\n"
+const two_bets = "bet 2\nbet 2\ndrop\n\n"
+
+test "after a bluff in each of two flashes, Ada calls your bet but not Cal's" with scenarios {
+  with_game(() => {
+    text = transcript("--seed 574 --flashes 3", one_bet_a_flash)
+    expect doubts(text) == [false, false, true]
+    expect text.contains("""
+      === Flash 3 of 3, ante 2 ===
+      Pot 10. Chips: You 90, Ada 94, Cal 94, Ivo 94, Rosa 118.
+      Your rivals doubt your bets.
+      Lightning! You count 17 seconds, and then comes a far-off grumble.
+      """)
+    moves = moves_in(3, text)
+    expect moves.contains("You bet 2. Ada calls 2. Cal calls 2. Ivo drops out. Rosa drops out.")
+    expect moves.ends_with("Cal bets 42. Ada drops out.")
+    expect standings(text) == "Cal 119, Rosa 118, Ivo 94, You 88, Ada 81"
+  })
+}
+
+test "two bluffs in one flash count as two, and a review doesn't mention doubt" with scenarios {
+  with_game(() => {
+    text = transcript("--seed 53 --flashes 2", two_bets + "bet 2\ndrop\n")
+    expect doubts(text) == [false, true] and text.contains("--- Flash 2 in review ---")
+    expect moves_in(2, text).contains("You bet 2. Ada calls 2.")
+    expect standings(text) == "Cal 110, Rosa 110, Ivo 96, Ada 94, You 90"
+  })
+}
+
+test "your raise is doubted, but not the bet before it or the raise after it" with scenarios {
+  with_game(() => {
+    text = transcript("--seed 2175 --flashes 2", two_bets + "raise 9\ndrop\n")
+    expect doubts(text) == [false, true]
+    expect moves_in(2, text)
+      == "Cal bets 9. Ivo drops out. Rosa drops out. You raise by 9. Ada calls 18. "
+        + "Cal raises by 65. You drop out. Ada drops out."
+  })
+}
+
+test "once a rival has raised over your bet, the others need their usual return" with scenarios {
+  with_game(() => {
+    text = transcript("--seed 1642 --flashes 2", two_bets + "bet 2\ndrop\n")
+    expect doubts(text) == [false, true]
+    expect moves_in(2, text)
+      == "Cal checks. Ivo checks. Rosa checks. You bet 2. Ada drops out. Cal raises by 12. "
+        + "Ivo drops out. Rosa drops out. You drop out."
+    expect standings(text) == "Rosa 110, Cal 108, Ada 96, Ivo 96, You 90"
+  })
+}
+
+test "one bluff brings no doubt" with scenarios {
+  with_game(() => {
+    text = transcript("--seed 470 --flashes 3", one_bet_a_flash)
+    expect doubts(text) == [false, false, false] and text.count("You were bluffing.") == 1
+    expect moves_in(3, text)
+      == "Ivo checks. Rosa checks. You bet 2. Ada drops out. Cal drops out. Ivo drops out. "
+        + "Rosa calls 2. Rosa bets 8. You drop out."
+    expect standings(text) == "Rosa 130, Ada 94, Cal 94, Ivo 94, You 88"
+  })
+}
+
+test "honest bets wear doubt off, once the bluffs are just a third" with scenarios {
+  with_game(() => {
+    input = "drop\n\n" + "bet 2\nbet 2\nbet 2\n\n".repeat(2) + "bet 2\ndrop\n"
+    text = transcript("--seed 266 --flashes 4", input)
+    expect doubts(text) == [false, false, true, false]
+    moves = moves_in(3, text)
+    expect moves.cut_text("You bet 2. ").1?.starts_with("Ada calls 2.") == true
+    expect moves.count("Ada calls") == 1 and moves.count("Rosa calls 2.") == 3
+    expect moves_in(4, text).contains("You bet 2. Ada drops out.")
+    expect text.contains("\nYou      7       2      1        1\n")
+    expect standings(text) == "Rosa 114, Cal 112, You 102, Ivo 92, Ada 80"
+  })
+}
+
+test "the help explains doubt" with scenarios {
+  with_game(() => {
+    expect transcript("--seed 7", "help\n").count("they doubt you") == 2
   })
 }
 

@@ -22,6 +22,8 @@ const rules = """
   There are three rounds of betting, with a true hint before the second and third.
   The nearest who stays in wins, but takes no more from a rival than they staked.
   Ada is steady, Cal is brazen, Ivo is wary, and Rosa hates to drop out.
+  Once showdowns have shown two bluffs of yours, they doubt you and call you more
+  readily, for as long as over a third of your bets and raises have been bluffs.
 
     check, call      stay in, for free or by matching the bet
     bet N, raise N   put in N chips more than a call
@@ -118,6 +120,7 @@ fn Session.play_flash(edit self) {
 
   Console.print("\n=== Flash {@game.number} of {@game.length}, ante {@game.flash.betting.ante} ===")
   Console.print(narration.chips_in_hand(@game.flash.betting))
+  if @doubted() is not none { Console.print("Your rivals doubt your bets.") }
   Console.print(narration.thunder(@your_view().count))
   @show_ring()
   while not @game.flash.betting.is_over() {
@@ -143,6 +146,11 @@ spec fn are_whims_untouched(now: Session, start: Session) -> Bool {
     or (Session.take_rival_turn never called and identical(start.whims, now.whims))
 }
 
+// The rivals never doubt each other.
+fn Session.doubted(self) -> Seat? {
+  if review.has_name_for_bluffing(you, @finished) { you } else { none }
+}
+
 fn Session.take_rival_turn(edit self) uses nothing {
   // The move that's played is the one that the rival decided on.
   claim before Betting.act(_, action) { last Rival.decide returned action }
@@ -156,15 +164,16 @@ fn Session.take_rival_turn(edit self) uses nothing {
 
   seat = @game.flash.betting.turn() else panic("it's nobody's turn")
   rival = cast.rival_at(seat) else panic("it's the player's turn")
-  action = rival.decide(@game.flash.view(seat), none, edit @whims[seat])
+  action = rival.decide(@game.flash.view(seat), @doubted(), edit @whims[seat])
   @game.act(action) catch _ { panic("a rival broke the rules of betting") }
 }
 
-// A rival who has the same view and the same whims in two games plays the same move in both, and is
+// A rival who has the same view, doubt and whims in two games plays the same move in both, and is
 // left with the same whims. Nothing calls this: it's here to be proved.
 pub fn rival_cannot_peek(take a: Session, take b: Session, seat: Seat) -> ProofOnly<Bool> {
   proved require a.game.flash.betting.turn() == seat
   proved require identical(a.game.flash.view(seat), b.game.flash.view(seat))
+  proved require a.doubted() == b.doubted()
   proved require identical(a.whims[seat], b.whims[seat])
   claim result
 

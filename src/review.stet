@@ -99,6 +99,14 @@ pub fn tells_table(finished: [Review]) -> Text {
   unicode.format_table(rows, [:left, :right, :right, :right, :right]).trim_end()
 }
 
+// Returns whether a lookout has been caught bluffing often enough to be doubted. The flash that's
+// being played can't count, since telling a bluff from an honest bet takes its maker's count.
+pub fn has_name_for_bluffing(seat: Seat, finished: [Review]) -> Bool {
+  bets = finished.sum(review => review.tells[seat].bets)
+  bluffs = finished.sum(review => review.tells[seat].bluffs)
+  bluffs >= 2 and 3 * bluffs > bets
+}
+
 pub type Request = latest | numbered(Int) | not_a_number | tells
 
 // Answers a request from the storm's finished flashes, and from nothing else.
