@@ -1,6 +1,7 @@
 import system { FakeStdin, FakeStdout }
 import ./betting { Action, Move }
 import ./hints { Hint }
+import ./odds
 import ./pot { Chips }
 import ./valley { Count, Point }
 
@@ -339,4 +340,82 @@ test "the reviews, the bluffers and the tells agree with what was printed in pla
   }
 
   expect flashes > 500 and bluffs > 200
+}
+
+// The move that a rival would have made without doubt, unless half of their usual return now
+// makes a call of the player's bet worth it.
+fn modeled_move(view: View, is_doubted: Bool, edit whims: Rng) -> Action {
+  rival = cast.rival_at(view.seat) else panic("it's the player's turn")
+  usual = rival.decide(view, none, edit whims)
+  bettors = view.betting.moves.filter(move => move.action is :raise(_)).map(move => move.seat)
+  if usual is not :drop or not is_doubted or bettors.last() != you { return usual }
+  (price, payout) = (F64(view.betting.owed(view.seat)), odds.weigh(view).call)
+  needed = [0.5, 0.45, 0.6, 0.3][view.seat - 1]
+  if payout.most >= price and payout.expected >= needed * price { :call } else { :drop }
+}
+
+test "doubt follows the bluffs in the reviews so far, and the rivals move as a model of it does" {
+  set_time_limit(120s)
+  var starts = 0, ends = 0, returns = 0
+  for seed in 0..60 {
+    var session = Session(15, u64(seed))
+    var bets = 0, bluffs = 0, history: List<Bool> = [false]
+    loop {
+      is_doubted = bluffs >= 2 and F64(bluffs) / F64(bets) > 1.0 / 3.0
+      history.push(is_doubted)
+
+      // While they're doubted, the player mostly bets on a low count, so that it can wear off.
+      is_betting = not is_doubted or session.your_view().count <= 5 or session.game.number % 5 == 0
+      typed = if is_betting { "bet 6\nbet 6\nbet 6\ndrop\n" } else { "check\ndrop\n" }
+      Stdin.input = copy typed.repeat(30).bytes
+      Stdout.out.clear()
+      var whims = copy session.whims
+      session.play_flash()
+      expect Stdout.out.utf8_lossy().count("doubt") == if is_doubted { 1 } else { 0 }
+      for turn in session.game.flash.turns() {
+        if turn.move.seat == you { continue }
+        expect turn.move.action == modeled_move(turn.view, is_doubted, edit whims[turn.move.seat])
+      }
+
+      report = review.answer(:latest, session.finished)
+      own = report.lines().filter(line => line.starts_with("  You "))
+      bets += own.count(line => line.contains(" bet ") or line.contains(" raise "))
+      bluffs += own.count(line => line.ends_with("a bluff)"))
+      if session.game.ending(you) is not none { break }
+      session.game.next_flash()
+    }
+
+    history.dedup()
+    if history.size > 1 { starts += 1 }
+    if history.size > 2 { ends += 1 }
+    if history.size > 3 { returns += 1 }
+  }
+
+  expect starts > 20 and ends > 5 and returns > 0
+}
+
+// One more bluff would bring doubt on. If it counted at once, it would give the player's count
+// away.
+test "a rival's answer to a bet doesn't depend on whether it's a bluff" {
+  set_time_limit(120s)
+  start = played_storm(2, seed: 574, "bet 2\ndrop\nquit\n")
+  expect review.answer(:tells, start.finished).lines()[1].words().list()[..3] == ["You", "1", "1"]
+  var earlier = Map<Knowledge, (Action, Bool)>(), comparisons = 0
+  for weather in 0..600 {
+    var session = Session { ..start, game: Game(1, random.new(1 + weather)), has_quit: false }
+    Stdin.input = copy "bet 2\ndrop\n".repeat(2).bytes
+    session.play_flash()
+    flash = session.game.flash
+    has_bluffed = Review(1, flash).bluffers().has(you)
+    for at, move in flash.betting.moves {
+      if move.seat == you { continue }
+      known = knowledge(flash, move.seat, move.round, at)
+      if earlier.put(known, (move.action, has_bluffed)) is some((action, had_bluffed)) {
+        expect move.action == action
+        if move.owed > 0 and has_bluffed != had_bluffed { comparisons += 1 }
+      }
+    }
+  }
+
+  expect comparisons > 100
 }
