@@ -93,7 +93,18 @@ pub fn Betting.still_in(self) -> List<Seat> { valley.everyone.filter(seat => @pl
 
 // Whoever made the flash's latest bet or raise, or none if there hasn't been one.
 pub fn Betting.last_raiser(self) -> Seat? {
+  claim if result is some(seat) { is_latest_raise_by(seat, @moves) }
+  claim (result is none) == every move in @moves { move.action is not :raise(_) }
+
   @moves.last_where(move => move.action is :raise(_))?.seat
+}
+
+pub spec fn is_latest_raise_by(seat: Seat, moves: [Move]) -> Bool {
+  any at, move in moves {
+    move.seat == seat
+      and move.action is :raise(_)
+      and every later in at + 1..moves.size { moves[later].action is not :raise(_) }
+  }
 }
 
 fn Betting.highest_stake(self) -> Chips {

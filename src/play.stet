@@ -109,6 +109,11 @@ fn Session.play_flash(edit self) {
     last Flash.view returned view and cast.rival_at(view.seat) == rival
   }
 
+  // Doubt comes from the earlier flashes alone, so it can't tell a rival anything about this one.
+  claim before Rival.decide(_, _, doubted, _) {
+    doubted == if review.has_name_for_bluffing(you, old @finished) { you } else { none }
+  }
+
   // No move is made for a rival, and no whim of theirs is touched, except in their own turn.
   claim never uses Betting.act except [Session.take_your_turn, Session.take_rival_turn]
   claim before Session.take_your_turn(session) { session.game.flash.betting.turn() == you }

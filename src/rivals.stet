@@ -3,6 +3,7 @@
 import random { Rng }
 import ./betting { Action }
 import ./odds { Odds, Payout }
+import ./pot { Chips }
 import ./valley { Seat }
 import ./view { View }
 
@@ -29,6 +30,35 @@ pub fn Rival.decide(self, view: View, doubted: Seat?, edit whims: Rng) -> Action
   price = F64(view.betting.owed(view.seat))
   is_doubtful = doubted is some(seat) and view.betting.last_raiser() == seat
   if @is_worth_calling(price, weighed.call, is_doubtful) { :call } else { :drop }
+}
+
+// All that doubt ever does is turn dropping out into a call, and only when the latest bet or raise
+// is the doubted lookout's. It leaves the same whims for later moves. Nothing calls this: it's here
+// to be proved.
+pub fn doubt_only_adds_calls(
+  rival: Rival,
+  view: View,
+  doubted: Seat,
+  whims: Rng,
+) -> ProofOnly<Bool> {
+  claim result
+
+  var first = copy whims, second = copy whims
+  (usual, action) = (rival.decide(view, none, edit first), rival.decide(view, doubted, edit second))
+  proof doubt_never_stops_a_call(rival, view.betting.owed(view.seat), odds.weigh(view).call)
+  proof_only(
+    identical(first, second)
+      and (action == usual
+        or (usual is :drop
+          and action is :call
+          and betting.is_latest_raise_by(doubted, view.betting.moves)))
+  )
+}
+
+proof fn doubt_never_stops_a_call(rival: Rival, owed: Chips, payout: Payout) {
+  claim if rival.is_worth_calling(F64(owed), payout, false) {
+    rival.is_worth_calling(F64(owed), payout, true)
+  }
 }
 
 // Caution only comes into it when a call could either gain or lose. Doubting the bet halves it.
