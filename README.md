@@ -94,6 +94,23 @@ Rosa     0       0      1        1
 Each showdown ends by naming those who bluffed. Unless you quit, the game ends with the last flash's
 review and the tells.
 
+## A name for bluffing
+
+Your rivals *doubt* you while you've made at least two bluffs in this storm, and those are more than
+a third of your bets and raises. Honest bets can wear the doubt off, and more bluffs can bring it
+back. They go by your row of the tells, so doubt only comes or goes between flashes: until the
+showdown, they can't know which of your bets were bluffs.
+
+```text
+=== Flash 3 of 3, ante 2 ===
+Pot 10. Chips: You 90, Ada 94, Cal 94, Ivo 94, Rosa 118.
+Your rivals doubt your bets.
+```
+
+In such a flash, whenever the latest bet or raise is yours, a rival needs only half of their usual
+return to call. Ada then needs to expect 0.5 times the price back, Cal 0.45, Ivo 0.6 and Rosa 0.3.
+They still never call for a sure loss, and they don't doubt each other.
+
 ## What's proved
 
 These hold for every call that returns. Tests, not proofs, show that the game doesn't crash or hang.
@@ -120,9 +137,13 @@ These hold for every call that returns. Tests, not proofs, show that the game do
 - **The winnings.** A showdown's record of who paid whom adds up to each lookout's gain or loss, and
   only has chips going to someone who stayed in, from someone who dropped out or was farther off.
   That the winnings lines say what's in that record is only tested.
-- **The rivals.** A rival's move depends only on their own count, the hints so far, the betting and
-  their own random numbers, which no other rival's turn touches. The move that's played is the one
-  that they decided on. That those numbers aren't the strike's or another rival's is only tested.
+- **The rivals.** A rival's move depends only on their own count, the hints so far, the betting,
+  any doubt of you, and their own random numbers, which no other rival's turn touches. The move
+  that's played is the one that they decided on. That those numbers aren't the strike's or another
+  rival's is only tested.
+- **Doubt.** All that it does to a rival's move is turn dropping out into a call, and only when the
+  latest bet or raise is yours. It's worked out from the earlier flashes alone, and stays the same
+  for a whole flash. Which bluffs bring it on, and which calls it adds, are only tested.
 - **Your side.** During a flash, the ring is drawn from your own count and the hints so far, and
   your move is the one that your line was read as. The drawing and the reading are only tested.
 - **Asking.** On your turn, a line that's read as `odds`, `review` or `tells` changes nothing in the
@@ -151,7 +172,10 @@ These hold for every call that returns. Tests, not proofs, show that the game do
   bluffs, the lines that name the bluffers and the tells follow from it, by reading back 200 storms.
 - The numbers that `odds` gives, side pots included, on a few examples.
 - That the rivals make only legal bets, bluff, and beat players who ignore the map. That they don't
-  drop out of a sure profit or play for a sure loss, side pots included, in 1,000 flashes.
+  drop out of a sure profit or play for a sure loss, side pots included, in 1,000 flashes, with
+  and without doubt.
+- That doubt and its line come and go with the bluffs in the reviews, so that one bluff changes
+  nothing, and that it halves the return that a call needs, against a model in 60 storms.
 - That the winnings lines give every chip that changed hands and no others, nearest winner first,
   and add up to the table's results, by reading back 1,500 showdowns with uneven stacks.
 - That the options in the last line, with the same typed lines, play the same game again.

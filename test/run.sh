@@ -37,6 +37,12 @@ drop" | "$PROGRAM" --seed 7 --flashes 9223372036854775807 > out
 grep -q "You're out of chips" out
 [ "$(grep -c -e '--- Flash 1 in review ---' out)" -gt 15 ]
 
+# The longest storm can be played with a name for bluffing.
+always "bet 2
+drop" | "$PROGRAM" --seed 574 --flashes 9223372036854775807 > out
+grep -q '^Your rivals doubt your bets\.$' out
+grep -q "You're out of chips" out
+
 # A huge number is no flash.
 { echo drop; printf 'review '; head -c 1000000 /dev/zero | tr '\0' 1; } | "$PROGRAM" --seed 7 > out
 grep -q 'Only a finished flash can be reviewed' out
