@@ -113,30 +113,34 @@ They still never call for a sure loss, and they don't doubt each other.
 
 ## What's proved
 
-These hold for every call that returns. Tests, not proofs, show that the game doesn't crash or hang.
+Three things are only tested, for all of the rules below:
+- that the game doesn't crash or hang
+- that it reads your lines rightly, and that its words, tables and maps show what it worked out
+- that it works out a count, a distance and a hint's answer rightly from the strike
 
+The rules:
 - **The strike.** All five counts and the showdown come from one strike, which no bet or hint moves.
-  Neither your count nor a hint ever rules it out. There's no showdown until the betting is over.
-- **The deal.** Each flash takes up the random numbers where the last left off, and no bet affects
-  its strike or hints. That strikes are spread evenly is only tested.
-- **The next ante.** After a flash, the next is only dealt on a blank line that's read once it's
-  over. No other line deals, and nor does the end of the input, though spaces typed just before it
-  count as a blank line. What's printed in reply is only tested.
+  Neither your count nor a hint ever rules it out.
+- **The deal.** Each flash is dealt from new random numbers, and no bet affects its strike or hints.
+  That strikes are spread evenly is only tested.
+- **The next ante.** After a flash, only a blank line deals the next. One typed ahead counts.
+  The end of the input deals nothing, though spaces typed just before it count as a blank line.
 - **The hints.** Each has a new question and a new landmark, and rules out at least a fifth of the
   places that were left in the valley, though maybe none of your ring. Which question is asked gives
   away nothing more about the strike.
 - **The chips.** Those in hand and in the pot always add up to 500. A move only takes the mover's
   own chips into their own stake, and never more than they have. A refused bet changes nothing.
 - **The bets.** A raise is at least the ante and the round's largest so far, unless it's all in, and
-  it's accepted whenever it's within its limits. Everyone who's in at the showdown has matched the
-  highest stake, or is all in. The order of turns and the exact price of a call are only tested.
+  it's accepted whenever it's within its limits. There's no showdown until everyone who's in has
+  matched the highest stake, or is all in. The size of the ante, the exact price of a call, and that
+  everyone gets their turns, in order and in all three rounds, are only tested.
 - **The pot.** Nobody wins more from a rival than they staked themselves, and someone who dropped
-  out gets nothing back. Each lookout who's in gets the part of every stake that they matched and no
-  nearer one who's in did, which they only share in a tie. Those who tie with equal stakes get the
-  same to within one chip. Their shares when the stakes differ, and odd chips, are only tested.
-- **The winnings.** A showdown's record of who paid whom adds up to each lookout's gain or loss, and
-  only has chips going to someone who stayed in, from someone who dropped out or was farther off.
-  That the winnings lines say what's in that record is only tested.
+  out gets nothing back. The nearest who stayed in takes as much of each stake as they matched, and
+  what's left goes to the next nearest in the same way. Those who tie with equal stakes get the same
+  to within one chip. Their shares when the stakes differ, and who gets an odd chip, are only
+  tested.
+- **The winnings.** A showdown's record of who paid whom adds up to each lookout's gain or loss.
+  Chips only go to someone who stayed in, from someone who dropped out or was farther off.
 - **The rivals.** A rival's move depends only on their own count, the hints so far, the betting,
   any doubt of you, and their own random numbers, which no other rival's turn touches. The move
   that's played is the one that they decided on. That those numbers aren't the strike's or another
@@ -144,14 +148,13 @@ These hold for every call that returns. Tests, not proofs, show that the game do
 - **Doubt.** All that it does to a rival's move is turn dropping out into a call, and only when the
   latest bet or raise is yours. It's worked out from the earlier flashes alone, and stays the same
   for a whole flash. Which bluffs bring it on, and which calls it adds, are only tested.
-- **Your side.** During a flash, the ring is drawn from your own count and the hints so far, and
-  your move is the one that your line was read as. The drawing and the reading are only tested.
-- **Asking.** On your turn, a line that's read as `odds`, `review` or `tells` changes nothing in the
-  game. The odds are worked out from your own count, the hints so far and the bets, and a flash
-  can't be put up for review until its betting is over. The answers themselves are only tested.
-- **No hindsight.** What's kept for each move of a review is just what its maker could see on that
-  turn, whatever happens later, and the move's chance is weighed from that alone. That this chance
-  is the one that's printed, and that yours is what `odds` showed you, are only tested.
+- **Your side.** During a flash, your ring is drawn from your own count, the hints so far and who's
+  still in. Your move is the one that your line was read as.
+- **Asking.** On your turn, `odds`, `review` and `tells` change nothing in the game. The odds come
+  from your own count, the hints so far and the bets, and a flash can't be reviewed until its
+  betting is over. The answers themselves, and that asking between flashes is free, are only tested.
+- **No hindsight.** In a review, a move's chance is worked out from just what its maker could see on
+  that turn, whatever happened later. That yours is what `odds` showed you is only tested.
 - **The seed.** Its line isn't printed until the game is over. That no earlier line shows it, and
   that a new game has too many seeds to try them all, are only tested. The random numbers aren't
   cryptographic, and a short `--seed` of your own can be worked out from a few showdowns.
