@@ -546,6 +546,15 @@ test "honest bets wear doubt off, once the bluffs are just a third" with scenari
   })
 }
 
+test "two bluffs of 2 chips don't get a raise of 84 called" with scenarios {
+  with_game(() => {
+    text = transcript("--seed 999 --flashes 3", "bet 2\nbet 2\ncall\n\ndrop\n\nall in\n")
+    expect standings(text) == "Cal 118, You 106, Ada 94, Ivo 94, Rosa 88"
+    replies = moves_in(3, text).cut_text("You raise by 84, all in! ").1 else panic("no raise")
+    expect replies.contains("Rosa drops out.")
+  })
+}
+
 test "the help explains doubt" with scenarios {
   with_game(() => {
     expect transcript("--seed 7", "help\n").count("they doubt you") == 2
