@@ -343,30 +343,45 @@ test "the reviews, the bluffers and the tells agree with what was printed in pla
 }
 
 // The move that a rival would have made without doubt, unless half of their usual return now
-// makes a call of the player's bet worth it.
-fn modeled_move(view: View, is_doubted: Bool, edit whims: Rng) -> Action {
+// makes a call of the player's bet worth it. Only a bet of up to `limit` chips is doubted.
+fn modeled_move(view: View, limit: Int, edit whims: Rng) -> Action {
   rival = cast.rival_at(view.seat) else panic("it's the player's turn")
   usual = rival.decide(view, none, edit whims)
-  bettors = view.betting.moves.filter(move => move.action is :raise(_)).map(move => move.seat)
-  if usual is not :drop or not is_doubted or bettors.last() != you { return usual }
+  var is_doubted = false
+  for move in view.betting.moves {
+    if move.action is :raise(size) { is_doubted = move.seat == you and size <= limit }
+  }
+
+  if usual is not :drop or not is_doubted { return usual }
   (price, payout) = (F64(view.betting.owed(view.seat)), odds.weigh(view).call)
   needed = [0.5, 0.45, 0.6, 0.3][view.seat - 1]
   if payout.most >= price and payout.expected >= needed * price { :call } else { :drop }
 }
 
+// The N of "You bet N" or "You raise by N".
+fn printed_size(line: Str) -> Int {
+  numbers = line.words().filter_map(word => word.trim_chars(ascii_set(".,")).to_int())
+  numbers[0]
+}
+
 test "doubt follows the bluffs in the reviews so far, and the rivals move as a model of it does" {
   set_time_limit(120s)
+
+  // The player always bets 6, or picks sizes that fall under, on and just over the limits.
+  sizes: List<Int> = each([6], [2, 3, 4, 5, 6, 7, 8, 9, 12, 13])
   var starts = 0, ends = 0, returns = 0
   for seed in 0..60 {
-    var session = Session(15, u64(seed))
-    var bets = 0, bluffs = 0, history: List<Bool> = [false]
+    var session = Session(15, u64(seed)), rng = random.new(seed)
+    var bets = 0, bluffs = 0, largest_bluff = 0, history: List<Bool> = [false]
     loop {
       is_doubted = bluffs >= 2 and F64(bluffs) / F64(bets) > 1.0 / 3.0
       history.push(is_doubted)
+      limit = if is_doubted { 2 * largest_bluff } else { 0 }
 
       // While they're doubted, the player mostly bets on a low count, so that it can wear off.
       is_betting = not is_doubted or session.your_view().count <= 5 or session.game.number % 5 == 0
-      typed = if is_betting { "bet 6\nbet 6\nbet 6\ndrop\n" } else { "check\ndrop\n" }
+      three_bets = List.filled_by(3, _ => "bet {sizes[rng.below(sizes.size)]}\n").join("")
+      typed = if is_betting { "{three_bets}drop\n" } else { "check\ndrop\n" }
       Stdin.input = copy typed.repeat(30).bytes
       Stdout.out.clear()
       var whims = copy session.whims
@@ -374,13 +389,18 @@ test "doubt follows the bluffs in the reviews so far, and the rivals move as a m
       expect Stdout.out.utf8_lossy().count("doubt") == if is_doubted { 1 } else { 0 }
       for turn in session.game.flash.turns() {
         if turn.move.seat == you { continue }
-        expect turn.move.action == modeled_move(turn.view, is_doubted, edit whims[turn.move.seat])
+        expect turn.move.action == modeled_move(turn.view, limit, edit whims[turn.move.seat])
       }
 
       report = review.answer(:latest, session.finished)
       own = report.lines().filter(line => line.starts_with("  You "))
       bets += own.count(line => line.contains(" bet ") or line.contains(" raise "))
-      bluffs += own.count(line => line.ends_with("a bluff)"))
+      for line in own {
+        if not line.ends_with("a bluff)") { continue }
+        bluffs += 1
+        largest_bluff = max(largest_bluff, printed_size(line))
+      }
+
       if session.game.ending(you) is not none { break }
       session.game.next_flash()
     }
