@@ -23,7 +23,7 @@
 13. A review has no hindsight. A move's chance comes only from what its maker knew then, so mine is
     what `odds` showed me on that turn.
 14. All that doubt ever does to a rival's move is turn dropping out into a call, and only when the
-    latest bet or raise is mine.
+    latest bet or raise is mine and within that flash's printed limit.
 15. A storm in which I bluff once at most plays as it would without doubt, word for word.
 
 ## Other rules
@@ -45,11 +45,11 @@
 - My rivals doubt me for the whole of a flash if, in the storm's finished flashes, I made at least
   two bluffs, and those are more than a third of my bets and raises. Two in one flash count as two.
   They never doubt each other.
-- While they doubt me and the latest bet or raise is mine, a rival needs half of their usual return
-  to call: Ada 0.5 times the price, Cal 0.45, Ivo 0.6 and Rosa 0.3. That goes for the whole price,
-  even if part of it is a rival's bet that I raised.
-- A flash in which I'm doubted has "Your rivals doubt your bets." between its "Pot" line and
-  "Lightning!", even if the ante put me all in. A review doesn't have that line.
+- Doubt's limit counts every bluff of mine in the finished flashes, even from before doubt wore off.
+- When my raise is within the limit, the halved return goes for the whole price of a call, even if a
+  rival's bet that I raised takes that price over the limit.
+- A flash in which I'm doubted has the doubt line between its "Pot" line and "Lightning!", even if
+  the ante put me all in. A review doesn't have that line.
 - Each hint has a new question and a new landmark, and rules out at least a fifth of the places that
   the hints so far had left. It may still miss your ring.
 - Every showdown shows the count of everyone who was dealt in, even if all but one dropped out.

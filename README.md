@@ -104,12 +104,17 @@ showdown, they can't know which of your bets were bluffs.
 ```text
 === Flash 3 of 3, ante 2 ===
 Pot 10. Chips: You 90, Ada 94, Cal 94, Ivo 94, Rosa 118.
-Your rivals doubt your bets.
+Your rivals doubt your bets of up to 4 chips.
 ```
 
-In such a flash, whenever the latest bet or raise is yours, a rival needs only half of their usual
-return to call. Ada then needs to expect 0.5 times the price back, Cal 0.45, Ivo 0.6 and Rosa 0.3.
-They still never call for a sure loss, and they don't doubt each other.
+That *limit* is twice your largest bluff in the storm's finished flashes, and the line gives it even
+if you have fewer chips. A size is the N of "You bet N" or "You raise by N", matched or not.
+
+In such a flash, whenever the latest bet or raise is yours and within the limit, a rival needs only
+half of their usual return to call. Ada then needs to expect 0.5 times the price back, Cal 0.45, Ivo
+0.6 and Rosa 0.3. Against a larger one, they need their usual return. They don't doubt each other.
+
+They still never call for a sure loss.
 
 ## What's proved
 
@@ -146,8 +151,9 @@ The rules:
   that's played is the one that they decided on. That those numbers aren't the strike's or another
   rival's is only tested.
 - **Doubt.** All that it does to a rival's move is turn dropping out into a call, and only when the
-  latest bet or raise is yours. It's worked out from the earlier flashes alone, and stays the same
-  for a whole flash. Which bluffs bring it on, and which calls it adds, are only tested.
+  latest bet or raise is yours and within the limit in that flash's doubt line. It's worked out from
+  the earlier flashes alone, and stays the same for a whole flash. Which bluffs bring it on, that
+  the limit is twice the largest, and which calls it adds, are only tested.
 - **Your side.** During a flash, your ring is drawn from your own count, the hints so far and who's
   still in. Your move is the one that your line was read as.
 - **Asking.** On your turn, `odds`, `review` and `tells` change nothing in the game. The odds come
@@ -177,8 +183,8 @@ The rules:
 - That the rivals make only legal bets, bluff, and beat players who ignore the map. That they don't
   drop out of a sure profit or play for a sure loss, side pots included, in 1,000 flashes, with
   and without doubt.
-- That doubt and its line come and go with the bluffs in the reviews, so that one bluff changes
-  nothing, and that it halves the return that a call needs, against a model in 60 storms.
+- That doubt, its limit and its line follow the bluffs in the reviews, so that one bluff changes
+  nothing, and that it halves the return that a call needs, against a model in 120 storms.
 - That the winnings lines give every chip that changed hands and no others, nearest winner first,
   and add up to the table's results, by reading back 1,500 showdowns with uneven stacks.
 - That the options in the last line, with the same typed lines, play the same game again.

@@ -91,18 +91,23 @@ pub fn Betting.pot(self) -> Int { @players.sum(player => player.stake) }
 
 pub fn Betting.still_in(self) -> List<Seat> { valley.everyone.filter(seat => @players[seat].is_in) }
 
-// Whoever made the flash's latest bet or raise, or none if there hasn't been one.
-pub fn Betting.last_raiser(self) -> Seat? {
-  claim if result is some(seat) { is_latest_raise_by(seat, @moves) }
+// Who made the flash's latest bet or raise and its size, or none if there hasn't been one.
+pub fn Betting.latest_raise(self) -> (Seat, Int)? {
+  claim if result is some((seat, size)) { is_latest_raise(seat, size, @moves) }
   claim (result is none) == every move in @moves { move.action is not :raise(_) }
 
-  @moves.last_where(move => move.action is :raise(_))?.seat
+  for move in reverse @moves {
+    if move.action is :raise(size) { return (move.seat, size) }
+  }
+
+  none
 }
 
-pub spec fn is_latest_raise_by(seat: Seat, moves: [Move]) -> Bool {
+pub spec fn is_latest_raise(seat: Seat, size: Int, moves: [Move]) -> Bool {
   any at, move in moves {
     move.seat == seat
-      and move.action is :raise(_)
+      and move.action is :raise(amount)
+      and amount == size
       and every later in at + 1..moves.size { moves[later].action is not :raise(_) }
   }
 }

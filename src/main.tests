@@ -451,17 +451,19 @@ test "nothing is reviewed unasked after quitting, even in the last flash" with s
   })
 }
 
-const doubt_line = "Your rivals doubt your bets."
-
 // What was printed of each flash before its showdown.
 fn flashes_of(text: Str) -> List<Text> {
   text.split_text("\n=== Flash ").list()[1..].map(rest => copy rest.cut_text("--- Showdown ---").0)
 }
 
-// Whether each flash has the line, which mustn't be anywhere else.
-fn doubts(text: Str) -> List<Bool> {
-  found = flashes_of(text).map(flash => flash.lines()[2] == doubt_line)
-  expect text.count(doubt_line) == found.count(has_line => has_line)
+fn limit_in(line: Str) -> Int? {
+  line.strip_prefix("Your rivals doubt your bets of up to ")?.strip_suffix(" chips.")?.to_int()
+}
+
+// The limit in each flash's doubt line, which mustn't be anywhere else.
+fn doubts(text: Str) -> List<Int?> {
+  found = flashes_of(text).map(flash => limit_in(flash.lines()[2]))
+  expect text.count("Your rivals doubt") == found.count(limit => limit is not none)
   found
 }
 
@@ -477,11 +479,11 @@ const two_bets = "bet 2\nbet 2\ndrop\n\n"
 test "after a bluff in each of two flashes, Ada calls your bet but not Cal's" with scenarios {
   with_game(() => {
     text = transcript("--seed 574 --flashes 3", one_bet_a_flash)
-    expect doubts(text) == [false, false, true]
+    expect doubts(text) == [none, none, 4]
     expect text.contains("""
       === Flash 3 of 3, ante 2 ===
       Pot 10. Chips: You 90, Ada 94, Cal 94, Ivo 94, Rosa 118.
-      Your rivals doubt your bets.
+      Your rivals doubt your bets of up to 4 chips.
       Lightning! You count 17 seconds, and then comes a far-off grumble.
       """)
     moves = moves_in(3, text)
@@ -494,16 +496,17 @@ test "after a bluff in each of two flashes, Ada calls your bet but not Cal's" wi
 test "two bluffs in one flash count as two, and a review doesn't mention doubt" with scenarios {
   with_game(() => {
     text = transcript("--seed 53 --flashes 2", two_bets + "bet 2\ndrop\n")
-    expect doubts(text) == [false, true] and text.contains("--- Flash 2 in review ---")
+    expect doubts(text) == [none, 4] and text.contains("--- Flash 2 in review ---")
     expect moves_in(2, text).contains("You bet 2. Ada calls 2.")
     expect standings(text) == "Cal 110, Rosa 110, Ivo 96, Ada 94, You 90"
   })
 }
 
+// It's the raise that has to be within the limit, and not Ada's price.
 test "your raise is doubted, but not the bet before it or the raise after it" with scenarios {
   with_game(() => {
-    text = transcript("--seed 2175 --flashes 2", two_bets + "raise 9\ndrop\n")
-    expect doubts(text) == [false, true]
+    text = transcript("--seed 2175 --flashes 2", "bet 2\nbet 5\ndrop\n\nraise 9\ndrop\n")
+    expect doubts(text) == [none, 10]
     expect moves_in(2, text)
       == "Cal bets 9. Ivo drops out. Rosa drops out. You raise by 9. Ada calls 18. "
         + "Cal raises by 65. You drop out. Ada drops out."
@@ -513,7 +516,7 @@ test "your raise is doubted, but not the bet before it or the raise after it" wi
 test "once a rival has raised over your bet, the others need their usual return" with scenarios {
   with_game(() => {
     text = transcript("--seed 1642 --flashes 2", two_bets + "bet 2\ndrop\n")
-    expect doubts(text) == [false, true]
+    expect doubts(text) == [none, 4]
     expect moves_in(2, text)
       == "Cal checks. Ivo checks. Rosa checks. You bet 2. Ada drops out. Cal raises by 12. "
         + "Ivo drops out. Rosa drops out. You drop out."
@@ -524,7 +527,7 @@ test "once a rival has raised over your bet, the others need their usual return"
 test "one bluff brings no doubt" with scenarios {
   with_game(() => {
     text = transcript("--seed 470 --flashes 3", one_bet_a_flash)
-    expect doubts(text) == [false, false, false] and text.count("You were bluffing.") == 1
+    expect doubts(text) == [none, none, none] and text.count("You were bluffing.") == 1
     expect moves_in(3, text)
       == "Ivo checks. Rosa checks. You bet 2. Ada drops out. Cal drops out. Ivo drops out. "
         + "Rosa calls 2. Rosa bets 8. You drop out."
@@ -536,7 +539,7 @@ test "honest bets wear doubt off, once the bluffs are just a third" with scenari
   with_game(() => {
     input = "drop\n\n" + "bet 2\nbet 2\nbet 2\n\n".repeat(2) + "bet 2\ndrop\n"
     text = transcript("--seed 266 --flashes 4", input)
-    expect doubts(text) == [false, false, true, false]
+    expect doubts(text) == [none, none, 4, none]
     moves = moves_in(3, text)
     expect moves.cut_text("You bet 2. ").1?.starts_with("Ada calls 2.") == true
     expect moves.count("Ada calls") == 1 and moves.count("Rosa calls 2.") == 3
@@ -549,15 +552,42 @@ test "honest bets wear doubt off, once the bluffs are just a third" with scenari
 test "two bluffs of 2 chips don't get a raise of 84 called" with scenarios {
   with_game(() => {
     text = transcript("--seed 999 --flashes 3", "bet 2\nbet 2\ncall\n\ndrop\n\nall in\n")
+    expect doubts(text) == [none, 4, 4]
     expect standings(text) == "Cal 118, You 106, Ada 94, Ivo 94, Rosa 88"
     replies = moves_in(3, text).cut_text("You raise by 84, all in! ").1 else panic("no raise")
     expect replies.contains("Rosa drops out.")
   })
 }
 
-test "the help explains doubt" with scenarios {
+test "a bet that's just at the limit is doubted, and one of a chip more isn't" with scenarios {
   with_game(() => {
-    expect transcript("--seed 7", "help\n").count("they doubt you") == 2
+    at_limit = transcript("--seed 1791 --flashes 2", two_bets + "bet 4\ndrop\n")
+    expect doubts(at_limit) == [none, 4]
+    expect moves_in(2, at_limit).contains("You bet 4. Ada calls 4.")
+    expect standings(at_limit) == "Ada 131, Cal 110, Ivo 96, You 88, Rosa 75"
+
+    over = transcript("--seed 1791 --flashes 2", two_bets + "bet 5\ndrop\n")
+    expect moves_in(2, over).contains("You bet 5. Ada drops out.")
+    expect moves_in(2, over).contains("Rosa calls 5.")
+    expect standings(over) == "Rosa 111, Cal 110, Ada 96, Ivo 96, You 87"
+  })
+}
+
+test "a raise that's over the limit needs the usual return" with scenarios {
+  with_game(() => {
+    text = transcript("--seed 2175 --flashes 2", two_bets + "raise 9\ndrop\n")
+    expect doubts(text) == [none, 4]
+    expect moves_in(2, text)
+      == "Cal bets 9. Ivo drops out. Rosa drops out. You raise by 9. Ada drops out. "
+        + "Cal raises by 47. You drop out."
+    expect standings(text) == "Cal 124, Rosa 110, Ada 96, Ivo 96, You 74"
+  })
+}
+
+test "the help explains doubt and its limit" with scenarios {
+  with_game(() => {
+    text = transcript("--seed 7", "help\n")
+    expect text.count("they doubt you") == 2 and text.count("twice your largest bluff") == 2
   })
 }
 

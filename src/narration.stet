@@ -18,6 +18,8 @@ pub fn chips_in_hand(betting: Betting) -> Text {
   "Pot {betting.pot()}. Chips: {held.join(", ")}."
 }
 
+pub fn doubt_line(limit: Int) -> Text { "Your rivals doubt your bets of up to {limit} chips." }
+
 pub fn thunder(count: Count) -> Text {
   sound = match count {
     0..=3 => "a CRACK that shakes the hill!"

@@ -10,7 +10,7 @@ import ./flash { Flash }
 import ./game { Ending, FlashNumber, Game }
 import ./narration
 import ./review { Review }
-import ./rivals { Rival }
+import ./rivals { Doubt, Rival }
 import ./valley { Seat, seats }
 import ./view { View }
 
@@ -24,6 +24,7 @@ const rules = """
   Ada is steady, Cal is brazen, Ivo is wary, and Rosa hates to drop out.
   Once showdowns have shown two bluffs of yours, they doubt you and call you more
   readily, for as long as over a third of your bets and raises have been bluffs.
+  That only goes for a bet or raise of up to twice your largest bluff so far.
 
     check, call      stay in, for free or by matching the bet
     bet N, raise N   put in N chips more than a call
@@ -110,8 +111,15 @@ fn Session.play_flash(edit self) {
   }
 
   // Doubt comes from the earlier flashes alone, so it can't tell a rival anything about this one.
-  claim before Rival.decide(_, _, doubted, _) {
-    doubted == if review.has_name_for_bluffing(you, old @finished) { you } else { none }
+  claim before Rival.decide(_, _, doubt, _) {
+    doubt?.limit == review.doubt_limit(you, old @finished)
+  }
+
+  // Only the player is doubted, and only up to the limit that this flash's line gave them.
+  claim before Rival.decide(_, _, doubt, _) {
+    if doubt is some(held) {
+      held.seat == you and last narration.doubt_line(limit) returned _ and limit == held.limit
+    }
   }
 
   // No move is made for a rival, and no whim of theirs is touched, except in their own turn.
@@ -125,7 +133,7 @@ fn Session.play_flash(edit self) {
 
   Console.print("\n=== Flash {@game.number} of {@game.length}, ante {@game.flash.betting.ante} ===")
   Console.print(narration.chips_in_hand(@game.flash.betting))
-  if @doubted() is not none { Console.print("Your rivals doubt your bets.") }
+  if @doubt() is some(doubt) { Console.print(narration.doubt_line(doubt.limit)) }
   Console.print(narration.thunder(@your_view().count))
   @show_ring()
   while not @game.flash.betting.is_over() {
@@ -152,8 +160,8 @@ spec fn are_whims_untouched(now: Session, start: Session) -> Bool {
 }
 
 // The rivals never doubt each other.
-fn Session.doubted(self) -> Seat? {
-  if review.has_name_for_bluffing(you, @finished) { you } else { none }
+fn Session.doubt(self) -> Doubt? {
+  Doubt { seat: you, limit: try review.doubt_limit(you, @finished) }
 }
 
 fn Session.take_rival_turn(edit self) uses nothing {
@@ -169,7 +177,7 @@ fn Session.take_rival_turn(edit self) uses nothing {
 
   seat = @game.flash.betting.turn() else panic("it's nobody's turn")
   rival = cast.rival_at(seat) else panic("it's the player's turn")
-  action = rival.decide(@game.flash.view(seat), @doubted(), edit @whims[seat])
+  action = rival.decide(@game.flash.view(seat), @doubt(), edit @whims[seat])
   @game.act(action) catch _ { panic("a rival broke the rules of betting") }
 }
 
@@ -178,7 +186,7 @@ fn Session.take_rival_turn(edit self) uses nothing {
 pub fn rival_cannot_peek(take a: Session, take b: Session, seat: Seat) -> ProofOnly<Bool> {
   proved require a.game.flash.betting.turn() == seat
   proved require identical(a.game.flash.view(seat), b.game.flash.view(seat))
-  proved require a.doubted() == b.doubted()
+  proved require a.doubt() == b.doubt()
   proved require identical(a.whims[seat], b.whims[seat])
   claim result
 

@@ -387,6 +387,8 @@ test "doubt follows the bluffs in the reviews so far, and the rivals move as a m
       var whims = copy session.whims
       session.play_flash()
       expect Stdout.out.utf8_lossy().count("doubt") == if is_doubted { 1 } else { 0 }
+      expect Stdout.out.contains("\nYour rivals doubt your bets of up to {limit} chips.\n")
+        == is_doubted
       for turn in session.game.flash.turns() {
         if turn.move.seat == you { continue }
         expect turn.move.action == modeled_move(turn.view, limit, edit whims[turn.move.seat])

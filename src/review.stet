@@ -9,8 +9,9 @@ import ./narration
 import ./odds
 import ./valley { Seat }
 
-// `faced` counts the turns with something to call, and `dropped` those of them that were given up.
-data Tells { bets: Int, bluffs: Int, faced: Int, dropped: Int }
+// `bluffs` has the size of each. `faced` counts the turns with something to call, and `dropped`
+// those of them that were given up.
+data Tells { bets: Int, bluffs: List<Int>, faced: Int, dropped: Int }
 
 // A Review can only be made once a flash's betting is over, so nothing in it is still a secret.
 pub type Review {
@@ -33,16 +34,21 @@ pub fn Review.new(number: FlashNumber, flash: Flash) -> Review {
 fn count_tells(turns: [Turn], seat: Seat) -> Tells {
   Tells {
     bets: turns.count(turn => turn.move.seat == seat and turn.move.action is :raise(_)),
-    bluffs: turns.count(turn => turn.move.seat == seat and is_bluff(turn)),
+    bluffs: turns.filter_map(turn => bluff_size(turn, seat)),
     faced: turns.count(turn => is_facing_a_bet(turn, seat)),
     dropped: turns.count(turn => is_facing_a_bet(turn, seat) and turn.move.action is :drop),
   }
 }
 
+fn bluff_size(turn: Turn, seat: Seat) -> Int? {
+  :raise(size) = turn.move.action else return none
+  if turn.move.seat == seat and is_bluff(turn) { size } else { none }
+}
+
 fn is_facing_a_bet(turn: Turn, seat: Seat) -> Bool { turn.move.seat == seat and turn.move.owed > 0 }
 
 pub fn Review.bluffers(self) -> List<Seat> {
-  valley.everyone.filter(seat => @tells[seat].bluffs > 0)
+  valley.everyone.filter(seat => not @tells[seat].bluffs.is_empty())
 }
 
 pub fn Review.report(self) -> Text {
@@ -90,7 +96,7 @@ pub fn tells_table(finished: [Review]) -> Text {
     rows.push([
       names[seat],
       "{own.sum(tells => tells.bets)}",
-      "{own.sum(tells => tells.bluffs)}",
+      "{own.sum(tells => tells.bluffs.size)}",
       "{own.sum(tells => tells.faced)}",
       "{own.sum(tells => tells.dropped)}",
     ])
@@ -99,12 +105,14 @@ pub fn tells_table(finished: [Review]) -> Text {
   unicode.format_table(rows, [:left, :right, :right, :right, :right]).trim_end()
 }
 
-// Returns whether a lookout has been caught bluffing often enough to be doubted. The flash that's
-// being played can't count, since telling a bluff from an honest bet takes its maker's count.
-pub fn has_name_for_bluffing(seat: Seat, finished: [Review]) -> Bool {
+// Returns the largest bet or raise of a lookout's that's doubted, or none if they haven't been
+// caught bluffing often enough. The flash that's being played can't count, since telling a bluff
+// from an honest bet takes its maker's count.
+pub fn doubt_limit(seat: Seat, finished: [Review]) -> Int? {
   bets = finished.sum(review => review.tells[seat].bets)
-  bluffs = finished.sum(review => review.tells[seat].bluffs)
-  bluffs >= 2 and 3 * bluffs > bets
+  bluffs = finished.flat_map(review => review.tells[seat].bluffs)
+  largest = try bluffs.max()
+  if bluffs.size >= 2 and 3 * bluffs.size > bets { 2 * largest } else { none }
 }
 
 pub type Request = latest | numbered(Int) | not_a_number | tells

@@ -1,7 +1,7 @@
-// The computer lookouts. Each decides from its own View, whom it doubts and a whim, and is given
+// The computer lookouts. Each decides from its own View, any Doubt and a whim, and is given
 // nothing else.
 import random { Rng }
-import ./betting { Action }
+import ./betting { Action, Betting }
 import ./odds { Odds, Payout }
 import ./pot { Chips }
 import ./valley { Seat }
@@ -16,7 +16,14 @@ pub table Rival | bluffing: F64 | caution: F64 | sizing: F64 {
   rosa          | 0.25          | 0.6          | 0.5
 }
 
-pub fn Rival.decide(self, view: View, doubted: Seat?, edit whims: Rng) -> Action uses nothing {
+// The rivals doubt this lookout's bets and raises of up to `limit` chips.
+pub data Doubt { seat: Seat, limit: Int }
+
+fn Doubt.reaches_latest_raise(self, betting: Betting) -> Bool {
+  betting.latest_raise() is some((seat, size)) and seat == @seat and size <= @limit
+}
+
+pub fn Rival.decide(self, view: View, doubt: Doubt?, edit whims: Rng) -> Action uses nothing {
   weighed = odds.weigh(view)
   if view.betting.raise_limits(view.seat) is some((least, most))
       and (is_worth_raising(view, weighed.chance, edit whims)
@@ -28,30 +35,30 @@ pub fn Rival.decide(self, view: View, doubted: Seat?, edit whims: Rng) -> Action
   }
 
   price = F64(view.betting.owed(view.seat))
-  is_doubtful = doubted is some(seat) and view.betting.last_raiser() == seat
+  is_doubtful = doubt?.reaches_latest_raise(view.betting) else false
   if @is_worth_calling(price, weighed.call, is_doubtful) { :call } else { :drop }
 }
 
 // All that doubt ever does is turn dropping out into a call, and only when the latest bet or raise
-// is the doubted lookout's. It leaves the same whims for later moves. Nothing calls this: it's here
-// to be proved.
+// is the doubted lookout's and within the limit. It leaves the same whims for later moves. Nothing
+// calls this: it's here to be proved.
 pub fn doubt_only_adds_calls(
   rival: Rival,
   view: View,
-  doubted: Seat,
+  doubt: Doubt,
   whims: Rng,
 ) -> ProofOnly<Bool> {
   claim result
 
   var first = copy whims, second = copy whims
-  (usual, action) = (rival.decide(view, none, edit first), rival.decide(view, doubted, edit second))
+  (usual, action) = (rival.decide(view, none, edit first), rival.decide(view, doubt, edit second))
   proof doubt_never_stops_a_call(rival, view.betting.owed(view.seat), odds.weigh(view).call)
   proof_only(
     identical(first, second)
       and (action == usual
-        or (usual is :drop
-          and action is :call
-          and betting.is_latest_raise_by(doubted, view.betting.moves)))
+        or (usual is :drop and action is :call and any size: Int {
+          size <= doubt.limit and betting.is_latest_raise(doubt.seat, size, view.betting.moves)
+        }))
   )
 }
 

@@ -11,17 +11,17 @@ fn view_after(count: Count, actions: [Action]) -> View {
   View { seat: 0, count, hints: [], betting }
 }
 
-fn Rival.decisions(self, view: View, doubted: Seat? = none) -> List<Action> {
+fn Rival.decisions(self, view: View, doubt: Doubt? = none) -> List<Action> {
   var whims = random.new(1)
-  List.filled_by(200, _ => @decide(view, doubted, edit whims))
+  List.filled_by(200, _ => @decide(view, doubt, edit whims))
 }
 
 test "a sure winner never drops out, and a sure loser never calls a bet" {
   rival = each(Rival.all)
   bets = [Action.raise(each(2, 98)), :drop, :drop, :drop]
-  doubted: Seat? = each(none, 1)
-  expect not rival.decisions(view_after(1, bets), doubted).has(:drop)
-  expect not rival.decisions(view_after(20, bets), doubted).has(:call)
+  doubt: Doubt? = each(none, Doubt { seat: 1, limit: 98 })
+  expect not rival.decisions(view_after(1, bets), doubt).has(:drop)
+  expect not rival.decisions(view_after(20, bets), doubt).has(:call)
 }
 
 test "everyone sometimes bluffs with a sure loser, Cal most and Ivo least" {
@@ -136,14 +136,15 @@ test "whatever the stacks, nobody passes up a sure profit or plays for a sure lo
   var whims = random.new(1), profits = 0, losses = 0, idle_bluffs = 0
   for seed in 0..1000 {
     for view in turns_facing_a_bet(seed) {
-      doubted = if is_doubting { view.betting.last_raiser() } else { none }
+      (seat, size) = view.betting.latest_raise() else panic("nobody has bet")
+      doubt: Doubt? = if is_doubting { Doubt { seat, limit: size } } else { none }
       if is_sure(view, :call, [:call, :drop], chips => chips > 0) {
-        expect Rival.all.all(rival => rival.decide(view, doubted, edit whims) is not :drop)
+        expect Rival.all.all(rival => rival.decide(view, doubt, edit whims) is not :drop)
         profits += 1
       }
 
       if is_sure(view, :call, [:call, :drop], chips => chips < 0) {
-        expect Rival.all.all(rival => rival.decide(view, doubted, edit whims) is not :call)
+        expect Rival.all.all(rival => rival.decide(view, doubt, edit whims) is not :call)
         losses += 1
       }
 
@@ -151,7 +152,7 @@ test "whatever the stacks, nobody passes up a sure profit or plays for a sure lo
       if view.betting.raise_limits(view.seat) is some((least, _))
           and is_sure(view, :raise(least), [:drop], chips => chips < 0) {
         for _ in 0..20 {
-          expect Rival.cal.decide(view, doubted, edit whims) is not :raise(_)
+          expect Rival.cal.decide(view, doubt, edit whims) is not :raise(_)
         }
 
         idle_bluffs += 1
@@ -163,26 +164,29 @@ test "whatever the stacks, nobody passes up a sure profit or plays for a sure lo
 }
 
 // A rival's move, and the next of their whims after it.
-fn Rival.outcome(self, view: View, doubted: Seat?, seed: Int) -> (Action, F64) {
+fn Rival.outcome(self, view: View, doubt: Doubt?, seed: Int) -> (Action, F64) {
   var whims = random.new(seed)
-  action = @decide(view, doubted, edit whims)
+  action = @decide(view, doubt, edit whims)
   (action, whims.float())
 }
 
-test "doubt only turns dropping out into a call, and only against the latest bet or raise" {
+test "doubt only turns dropping out into a call, and only against a latest bet within its limit" {
   set_time_limit(120s)
   var changes = Map<Rival, Int>()
   for seed in 0..200 {
     rival = Rival.all[seed % Rival.all.size]
     for view in turns_facing_a_bet(seed) {
-      bettors = view.betting.moves.filter(move => move.action is :raise(_)).map(move => move.seat)
+      latest = view.betting.moves.last_where(move => move.action is :raise(_)) else panic("no bet")
+      :raise(size) = latest.action else panic("no bet")
       (usual, usual_whim) = rival.outcome(view, none, seed)
       for seat in 0..seats {
-        (action, whim) = rival.outcome(view, seat, seed)
-        expect whim == usual_whim
-        if action == usual { continue }
-        expect usual is :drop and action is :call and bettors.last() == seat
-        changes.increment(rival)
+        for limit in [size - 1, size] {
+          (action, whim) = rival.outcome(view, Doubt { seat, limit }, seed)
+          expect whim == usual_whim
+          if action == usual { continue }
+          expect usual is :drop and action is :call and latest.seat == seat and size <= limit
+          changes.increment(rival)
+        }
       }
     }
   }

@@ -40,7 +40,7 @@ grep -q "You're out of chips" out
 # The longest storm can be played with a name for bluffing.
 always "bet 2
 drop" | "$PROGRAM" --seed 574 --flashes 9223372036854775807 > out
-grep -q '^Your rivals doubt your bets\.$' out
+grep -q '^Your rivals doubt your bets of up to 4 chips\.$' out
 grep -q "You're out of chips" out
 
 # A huge number is no flash.
