@@ -1,5 +1,6 @@
 import random
 import ./betting { Action, Betting }
+import ./outcomes { could_cost_more_than_a_call, drawn_turns }
 import ./pot { Chips }
 import ./valley { seats }
 
@@ -42,4 +43,20 @@ test "an even share goes by the number that's printed, halves included" {
     printed = chart.percent(share).trim_chars(ascii_set("<>%")).to_int() else panic("no number")
     expect is_under_even_share(share, lookouts) == (printed * lookouts < 100)
   }
+}
+
+test "whatever the stacks, a weak bet is a bluff just when the real pot could take some of it" {
+  set_time_limit(120s)
+  var bluffs = 0, safe_bets = 0
+  for seed in 0..1000 {
+    for turn in drawn_turns(seed) {
+      is_weak_bet = turn.move.action is :raise(_)
+        and is_under_even_share(chance(turn), turn.view.betting.still_in().size)
+      is_at_risk = is_weak_bet and could_cost_more_than_a_call(turn)
+      expect is_bluff(turn) == is_at_risk
+      if is_at_risk { bluffs += 1 } else if is_weak_bet { safe_bets += 1 }
+    }
+  }
+
+  expect bluffs > 1000 and safe_bets > 50
 }

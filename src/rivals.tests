@@ -1,7 +1,8 @@
 import ./betting { Betting }
 import ./flash { Flash }
 import ./hints { Hint }
-import ./pot { Chips, Entry }
+import ./outcomes { drawn_turns, endings, played, settled }
+import ./pot { Chips }
 import ./valley { Count, Point, Seat, seats }
 
 // The view of seat 0, which is last to act.
@@ -76,26 +77,9 @@ test "a doubted bet needs just half of the usual return, unless it's a sure loss
   expect callers_for_50(49.0, 49.0, 49.0, is_doubtful: true).is_empty()
 }
 
-fn played(take betting: Betting, action: Action) -> Betting {
-  betting.act(action)
-  betting
-}
-
-// Each way that the round could end, if all the others give one of these replies.
-fn endings(betting: Betting, replies: [Action]) -> List<Betting> {
-  if betting.turn() is none { return [betting] }
-  replies.flat_map(reply => endings(played(betting, reply), replies))
-}
-
 // How many more chips the real pot would leave a lookout than they have in hand now.
 fn profit(view: View, ending: Betting, strike: Point) -> Int {
-  var entries = [Entry { stake: 0, is_in: false, distance: 0 }; seats]
-  for seat, player in ending.players {
-    distance = valley.squared_steps(valley.hills[seat], strike)
-    entries[seat] = Entry { stake: player.stake, is_in: player.is_in, distance }
-  }
-
-  view.betting.players[view.seat].stake + pot.net_gain(pot.settle(entries), view.seat)
+  view.betting.players[view.seat].stake + pot.net_gain(settled(ending, strike), view.seat)
 }
 
 // Returns whether the profit of an action passes a test, wherever the strike was on the lookout's
@@ -105,29 +89,8 @@ fn is_sure(view: View, action: Action, replies: [Action], passes: fn(Int) -> Boo
   view.ring().all(strike => ends.all(ending => passes(profit(view, ending, strike))))
 }
 
-// The turns with a bet to answer, in a flash with uneven stacks and random betting.
 fn turns_facing_a_bet(seed: Int) -> List<View> {
-  var rng = random.new(seed), chips: [Chips; seats] = [0; seats], views = List<View>()
-  for edit held in chips {
-    held = rng.between(1, if rng.chance(0.3) { 10 } else { 100 })
-  }
-
-  var flash = Flash(Betting(chips, 2, opener: rng.below(seats)), edit rng)
-  while not flash.betting.is_over() {
-    seat = flash.betting.turn() else {
-      _ = flash.next_round()
-      continue
-    }
-
-    if flash.betting.owed(seat) > 0 { views.push(flash.view(seat)) }
-    if rng.chance(0.3) and flash.betting.raise_limits(seat) is some((least, most)) {
-      flash.act(:raise(rng.between(least, min(4 * least, most))))
-    } else {
-      flash.act(if rng.chance(0.2) { :drop } else { :call })
-    }
-  }
-
-  views
+  drawn_turns(seed).filter(turn => turn.move.owed > 0).map(turn => turn.view)
 }
 
 test "whatever the stacks, nobody passes up a sure profit or plays for a sure loss" {
