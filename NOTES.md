@@ -25,6 +25,8 @@
 14. All that doubt ever does to a rival's move is turn dropping out into a call, and only when the
     latest bet or raise is mine and within that flash's printed limit.
 15. A storm in which I bluff once at most plays as it would without doubt, word for word.
+16. A bet or raise is never a bluff if its maker could see that no rival could win any of what it
+    adds beyond a call.
 
 ## Other rules
 - One of the five lookouts is a person, and the computer plays the other four.
@@ -65,9 +67,8 @@
   asks the same question again. `odds` or `tells` with more words after it is an unknown line.
 - A lookout's chance is how likely they are to be the nearest who's still in, given their own count
   and the hints and bets so far, weighed as the rivals weigh them. A tie counts as an equal share.
-- A bluff is a bet or raise whose maker's chance, as it's printed, times the lookouts then in, is
-  under 100. Those who are all in count as in. So 33% among three is a bluff, and 20% among five
-  isn't, whatever the maker meant by it.
+- Those who are all in count toward a bluff's even share. 33% among three is under one, and 20%
+  among five isn't, whatever the maker meant by the bet.
 - What a call brings back is from the pot with that call in it, and no later one. Everyone who's in
   contends for as much of it as they could match.
 - The N of `review N` is read like a bet's amount, so `01` and `+1` mean 1. Anything else after

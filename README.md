@@ -66,8 +66,7 @@ Calling 6 brings back 0.4 on average.
 ```
 
 On your turn or between flashes, `review` goes over the last finished flash, and `review N` over
-flash N. Each move has its maker's count, and their chance just before it. A *bluff* is a bet or
-raise with less than an even share: the printed chance, times the lookouts then in, is under 100.
+flash N. Each move has its maker's count, and their chance just before it.
 
 ```text
 --- Flash 1 in review ---
@@ -77,6 +76,14 @@ raise with less than an even share: the printed chance, times the lookouts then 
   Rosa drops out. (15 s, 4%)
   You drop out. (12 s, 25%)
 ```
+
+A bet or raise is a *bluff*, whoever makes it, when both of these hold:
+- It has less than an even share: the printed chance, times the lookouts then in, is under 100.
+- Some rival is still in, could match some of what it adds beyond a call, and is strictly nearer
+  than its maker somewhere on the maker's ring, given the hints so far.
+
+So a raise that nobody can match is no bluff, and nor is a bet that's sure to win its side pot. A
+bet that's only likely to win its side pot can still be a bluff.
 
 `tells` works at the same times. Over the storm's finished flashes, it counts each lookout's bets
 and raises, the bluffs among them, the turns with something to call, and how many of those they
@@ -154,6 +161,9 @@ The rules:
   latest bet or raise is yours and within the limit in that flash's doubt line. It's worked out from
   the earlier flashes alone, and stays the same for a whole flash. Which bluffs bring it on, that
   the limit is twice the largest, and which calls it adds, are only tested.
+- **Bluffs.** A bet or raise is never judged a bluff if its maker could see that no rival could win
+  any of what it adds beyond a call. That every other one with less than an even share is judged a
+  bluff, and the counting of bluffs, are only tested.
 - **Your side.** During a flash, your ring is drawn from your own count, the hints so far and who's
   still in. Your move is the one that your line was read as.
 - **Asking.** On your turn, `odds`, `review` and `tells` change nothing in the game. The odds come
@@ -179,6 +189,7 @@ The rules:
 - That the same moves play the same game, word for word, if you ask at every question.
 - That a review has the lines that were printed in play and the showdown's counts, and that the
   bluffs, the lines that name the bluffers and the tells follow from it, by reading back 200 storms.
+- Which bets are bluffs, against what the real pot could take, in 2,000 flashes with uneven stacks.
 - The numbers that `odds` gives, side pots included, on a few examples.
 - That the rivals make only legal bets, bluff, and beat players who ignore the map. That they don't
   drop out of a sure profit or play for a sure loss, side pots included, in 1,000 flashes, with

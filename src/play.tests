@@ -1,7 +1,9 @@
 import system { FakeStdin, FakeStdout }
 import ./betting { Action, Move }
+import ./flash { Turn }
 import ./hints { Hint }
 import ./odds
+import ./outcomes { could_cost_more_than_a_call }
 import ./pot { Chips }
 import ./valley { Count, Point }
 
@@ -258,6 +260,24 @@ fn read_noted(line: Str) -> Noted? {
   }
 }
 
+// The N of "You bet N" or "You raise by N".
+fn printed_size(line: Str) -> Int {
+  numbers = line.words().filter_map(word => word.trim_chars(ascii_set(".,")).to_int())
+  numbers[0]
+}
+
+// Plays a review's move again, and returns it with what its maker knew.
+fn Noted.replay(self, edit game: Game) -> Turn {
+  view = game.flash.view(@seat)
+  game.act(match @words.words().list()[1].trim_suffix("s") {
+    "bet" | "raise" => :raise(printed_size(@words))
+    "drop" => :drop
+    else => :call
+  })
+
+  Turn { move: game.flash.betting.moves.last() else panic("no move"), view }
+}
+
 // A review has the lines that were printed in play, and the player's chances are what `odds` said.
 fn check_against_play(review_lines: [Str], play: Str) {
   var lines = List<Str>(), chances = List<Text>(), by_bets = ""
@@ -275,13 +295,20 @@ fn check_against_play(review_lines: [Str], play: Str) {
   expect noted.filter(move => move.seat == you).map(move => move.chance) == chances
 }
 
-// Checks each count against the showdown's table, and each bluff against the printed chance. Adds
-// the flash to the tells, and returns the lines that should name its bluffers.
-fn check_against_showdown(review_lines: [Str], end: Str, edit tells: [[Int; 4]; seats]) -> Text {
+// Checks each count against the showdown's table, and each bluff against the printed chance and the
+// pot of a game that replays the moves. Adds the flash to the tells, and returns the lines that
+// should name its bluffers.
+fn check_against_showdown(
+  review_lines: [Str],
+  end: Str,
+  edit replayed: Game,
+  edit tells: [[Int; 4]; seats],
+) -> Text {
   rows = end.lines().filter(line => line.contains(" m  "))
   var lookouts = rows.size, has_bet = false, has_bluffed = [false; seats]
   for line in review_lines {
     move = read_noted(line) else {
+      _ = replayed.next_round()
       has_bet = false
       continue
     }
@@ -292,7 +319,9 @@ fn check_against_showdown(review_lines: [Str], end: Str, edit tells: [[Int; 4]; 
     is_bet = move.words.contains(" bet") or move.words.contains(" raise")
     is_drop = move.words.contains(" drop")
     number = move.chance.trim_chars(ascii_set("<>%")).to_int() else panic("no chance")
-    expect move.is_bluff == (is_bet and number * lookouts < 100)
+    turn = move.replay(edit replayed)
+    expect move.is_bluff
+      == (is_bet and number * lookouts < 100 and could_cost_more_than_a_call(turn))
     for column, counts in [is_bet, move.is_bluff, has_bet, has_bet and is_drop] {
       if counts { tells[move.seat][column] += 1 }
     }
@@ -319,14 +348,15 @@ test "the reviews, the bluffers and the tells agree with what was printed in pla
     input = drawn_lines(u64(seed)).map(line => "odds\n{line}\n").join("") + "odds\nquit\n"
     session = played_storm(6, u64(seed), input)
     text = Stdout.out.utf8_lossy()
-    var tells = [[0; 4]; seats]
+    var tells = [[0; 4]; seats], replayed = Session(6, u64(seed)).game
     for at, printed in text.split_text("\n=== Flash ").list()[1..] {
       (play, some(rest)) = printed.cut_text("--- Showdown ---\n") else panic("no showdown")
       [results, winnings, ..] = rest.split_text("\n\n").list() else panic("no winnings")
       report = review.answer(:numbered(at + 1), session.finished)
       expect report.lines()[0] == "--- Flash {at + 1} in review ---"
       check_against_play(report.lines()[1..], play)
-      named = check_against_showdown(report.lines()[1..], results, edit tells)
+      if at > 0 { replayed.next_flash() }
+      named = check_against_showdown(report.lines()[1..], results, edit replayed, edit tells)
       expect winnings.ends_with(named) and winnings.count("bluffing") == named.count("bluffing")
       flashes += 1
     }
@@ -356,12 +386,6 @@ fn modeled_move(view: View, limit: Int, edit whims: Rng) -> Action {
   (price, payout) = (F64(view.betting.owed(view.seat)), odds.weigh(view).call)
   needed = [0.5, 0.45, 0.6, 0.3][view.seat - 1]
   if payout.most >= price and payout.expected >= needed * price { :call } else { :drop }
-}
-
-// The N of "You bet N" or "You raise by N".
-fn printed_size(line: Str) -> Int {
-  numbers = line.words().filter_map(word => word.trim_chars(ascii_set(".,")).to_int())
-  numbers[0]
 }
 
 test "doubt follows the bluffs in the reviews so far, and the rivals move as a model of it does" {

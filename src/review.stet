@@ -7,8 +7,7 @@ import ./game { FlashNumber }
 import ./hints { Hint }
 import ./narration
 import ./odds
-import ./pot { Entry }
-import ./valley { Point, Seat, seats }
+import ./valley { Seat }
 
 // `bluffs` has the size of each. `faced` counts the turns with something to call, and `dropped`
 // those of them that were given up.
@@ -83,26 +82,12 @@ fn chance(turn: Turn) -> F64 {
 fn is_bluff(turn: Turn) -> Bool {
   // Nobody is called a bluffer who could see that they'd lose no more than a call put at stake.
   claim if result {
-    any strike in valley.points {
-      turn.view.allows(strike) and risks_more_than_a_call(turn, strike)
-    }
+    any strike in turn.view.ring() { turn.view.risks_more_than_a_call(strike) }
   }
 
   turn.move.action is :raise(_)
     and is_under_even_share(chance(turn), turn.view.betting.still_in().size)
-}
-
-// By the pot's own rule, if everyone staked all that they have.
-spec fn risks_more_than_a_call(turn: Turn, strike: Point) -> Bool {
-  view = turn.view
-  var entries = [Entry { stake: 0, is_in: false, distance: 0 }; seats]
-  for seat, player in view.betting.players {
-    distance = valley.squared_steps(valley.hills[seat], strike)
-    entries[seat] = Entry { stake: player.chips + player.stake, is_in: player.is_in, distance }
-  }
-
-  called = view.betting.players[view.seat].stake + view.betting.owed(view.seat)
-  pot.stake_against(entries, view.seat) > called
+    and turn.view.could_lose_a_raise()
 }
 
 // This goes by the whole percentage that's printed, so that the player can check it.

@@ -48,7 +48,7 @@ test "an even share goes by the number that's printed, halves included" {
 test "whatever the stacks, a weak bet is a bluff just when the real pot could take some of it" {
   set_time_limit(120s)
   var bluffs = 0, safe_bets = 0
-  for seed in 0..1000 {
+  for seed in 0..2000 {
     for turn in drawn_turns(seed) {
       is_weak_bet = turn.move.action is :raise(_)
         and is_under_even_share(chance(turn), turn.view.betting.still_in().size)

@@ -50,6 +50,10 @@ pub fn count(seat: Seat, strike: Point) -> Count {
   (half_meters + sound_meters_per_second) / (2 * sound_meters_per_second)
 }
 
+pub fn is_nearer(seat: Seat, other: Seat, strike: Point) -> Bool {
+  squared_steps(hills[seat], strike) < squared_steps(hills[other], strike)
+}
+
 // Returns those of the lookouts who are nearest to the strike. There are several only in a tie.
 pub fn nearest(lookouts: [Seat], strike: Point) -> List<Seat> {
   lookouts.filter(seat => {
