@@ -649,6 +649,21 @@ test "a raise that can be partly matched is a bluff, and counts at its full size
   })
 }
 
+test "Rosa doesn't call 6 for a side pot of 6" with scenarios {
+  input = typing(
+    "drop / drop / drop / bet 2, bet 2, drop / bet 2, bet 2, bet 2, drop / drop / "
+      + "bet 4, bet 4, bet 4 / drop / bet 4, bet 4, drop / bet 4, drop / bet 6, drop / call / "
+      + "bet 6, call, bet 6, bet 6 / drop / bet 6"
+  )
+  with_game(() => {
+    text = transcript("--seed 12062", input)
+    expect doubts(text) == [none, none, none, none, 4, 4, 4, 8, 8, 8, 8, 12, 12, 12, 12]
+    expect moves_in(15, text)
+      .ends_with("You bet 6. Ada calls 3, all in! Cal drops out. Ivo drops out. Rosa drops out.")
+    expect standings(text) == "Cal 201, You 142, Ivo 74, Rosa 47, Ada 36"
+  })
+}
+
 table Line    | text: Str {
   check       | "check"
   call        | "call"

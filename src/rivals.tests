@@ -57,6 +57,26 @@ test "nobody bluffs for a pot that an all-in lookout is sure to win" {
   expect each(Rival.all).decisions(view).all(action => action is :drop)
 }
 
+// Rosa owes 10, and Ada is all in and surely nearer. At best Rosa ties with Cal for side pots of
+// 21, and the odd chip would be his.
+test "half of an odd chip is no gain" {
+  var betting = Betting([0, 2, 100, 3, 100], ante: 2, opener: 2)
+  for _ in 0..2 {
+    for _ in 0..3 { betting.act(:call) }
+    betting.next_round()
+  }
+
+  for action in [Action.raise(10), :call] { betting.act(action) }
+  hints: List<Hint> = [
+    Hint { question: :west_of, landmark: :mill, answer: true },
+    Hint { question: :north_of, landmark: :kirk, answer: false },
+  ]
+  view = View { seat: 4, count: 19, hints, betting }
+  expect is_sure(view, :call, [:call], chips => chips <= 0)
+  expect not is_sure(view, :call, [:call], chips => chips == 0)
+  expect not Rival.rosa.decisions(view, Doubt { seat: 2, limit: 10 }).has(:call)
+}
+
 fn callers_for_50(least: F64, expected: F64, most: F64, is_doubtful: Bool = false) -> List<Rival> {
   payout = Payout { least, expected, most }
   Rival.all.filter(rival => rival.is_worth_calling(50.0, payout, is_doubtful))
