@@ -6,10 +6,10 @@ import ./pot { Chips, Entry, Losses }
 import ./valley { Point, seats }
 
 // The turns of a flash with uneven stacks and random betting.
-pub fn drawn_turns(seed: Int) -> List<Turn> {
+pub fn drawn_turns(seed: Int, deep_stack: Chips = 100) -> List<Turn> {
   var rng = random.new(seed), chips: [Chips; seats] = [0; seats]
   for edit held in chips {
-    held = rng.between(1, if rng.chance(0.3) { 10 } else { 100 })
+    held = rng.between(1, if rng.chance(0.3) { 10 } else { deep_stack })
   }
 
   var flash = Flash(Betting(chips, 2, opener: rng.below(seats)), edit rng)

@@ -24,6 +24,14 @@ fn Doubt.reaches_latest_raise(self, betting: Betting) -> Bool {
 }
 
 pub fn Rival.decide(self, view: View, doubt: Doubt?, edit whims: Rng) -> Action uses nothing {
+  // A call that might bring back less than its price has to have some hope of gaining a chip.
+  claim if result is :call and odds.weigh(view).call.least < F64(view.betting.owed(view.seat)) {
+    odds.weigh(view).call.most >= F64(view.betting.owed(view.seat)) + 1.0
+  }
+
+  // Nobody drops out when a call is sure to bring back its price.
+  claim if odds.weigh(view).call.least >= F64(view.betting.owed(view.seat)) { result is not :drop }
+
   weighed = odds.weigh(view)
   if view.betting.raise_limits(view.seat) is some((least, most))
       and (is_worth_raising(view, weighed.chance, edit whims)

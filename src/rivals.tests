@@ -146,6 +146,38 @@ test "whatever the stacks, nobody passes up a sure profit or plays for a sure lo
   expect profits > 100 and losses > 100 and idle_bluffs > 20
 }
 
+// Small stacks make side pots that are just the price of a call.
+test "a call that could break even is made if that's its worst, and not if that's its best" {
+  set_time_limit(120s)
+  var whims = random.new(1), even_at_worst = 0, even_at_best = 0
+  for seed in 0..2000 {
+    for turn in drawn_turns(seed, deep_stack: 10) {
+      if turn.move.owed == 0 { continue }
+      view = turn.view
+
+      // Nobody is left to answer, so the real pot says just what the call brings back.
+      ending = played(view.betting, :call)
+      if ending.turn() is not none { continue }
+      profits = view.ring().map(strike => profit(view, ending, strike))
+      if profits.min() != 0 and profits.max() != 0 { continue }
+
+      (seat, size) = view.betting.latest_raise() else panic("nobody has bet")
+      doubts: List<Doubt?> = [none, Doubt { seat, limit: size }]
+      actions =
+        doubts.flat_map(doubt => Rival.all.map(rival => rival.decide(view, doubt, edit whims)))
+      if profits.min() == 0 {
+        expect not actions.has(:drop)
+        even_at_worst += 1
+      } else {
+        expect not actions.has(:call)
+        even_at_best += 1
+      }
+    }
+  }
+
+  expect even_at_worst > 10 and even_at_best > 10
+}
+
 // A rival's move, and the next of their whims after it.
 fn Rival.outcome(self, view: View, doubt: Doubt?, seed: Int) -> (Action, F64) {
   var whims = random.new(seed)
