@@ -27,6 +27,7 @@
 15. A storm in which I bluff once at most plays as it would without doubt, word for word.
 16. A bet or raise is never a bluff if its maker could see that no rival could win any of what it
     adds beyond a call.
+17. A rival never makes a call that would at best bring back its price and might bring back less.
 
 ## Other rules
 - One of the five lookouts is a person, and the computer plays the other four.
@@ -42,8 +43,8 @@
   Even a short all-in raise lets the others raise again. Nobody can raise if every rival is all in.
 - Chips that nobody matched go back. In a split pot, an odd chip goes to whoever has won least from
   that flash, and then to the first seat clockwise, starting with the player's.
-- A rival weighs each side pot. They never drop out of a sure profit or call for a sure loss, and
-  only bluff if they'd expect to gain once everyone who isn't all in had dropped out.
+- A rival weighs each side pot, and only bluffs if they'd expect to gain once everyone who isn't all
+  in had dropped out. They don't risk a call just for the odd chip of a split pot.
 - My rivals doubt me for the whole of a flash if, in the storm's finished flashes, I made at least
   two bluffs, and those are more than a third of my bets and raises. Two in one flash count as two.
   They never doubt each other.

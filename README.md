@@ -121,7 +121,8 @@ In such a flash, whenever the latest bet or raise is yours and within the limit,
 half of their usual return to call. Ada then needs to expect 0.5 times the price back, Cal 0.45, Ivo
 0.6 and Rosa 0.3. Against a larger one, they need their usual return. They don't doubt each other.
 
-They still never call for a sure loss.
+With or without doubt, a rival never makes a call that would at best bring back its price and might
+bring back less. Nor do they drop out when a call is sure to bring back at least its price.
 
 ## What's proved
 
@@ -157,6 +158,9 @@ The rules:
   any doubt of you, and their own random numbers, which no other rival's turn touches. The move
   that's played is the one that they decided on. That those numbers aren't the strike's or another
   rival's is only tested.
+- **Their calls.** By a rival's own figures for the least and the most that a call could bring back,
+  they never make one that might lose and can't gain a chip, or drop out when one can't lose. That
+  those figures match the real pot is only tested.
 - **Doubt.** All that it does to a rival's move is turn dropping out into a call, and only when the
   latest bet or raise is yours and within the limit in that flash's doubt line. It's worked out from
   the earlier flashes alone, and stays the same for a whole flash. Which bluffs bring it on, that
@@ -193,7 +197,8 @@ The rules:
 - The numbers that `odds` gives, side pots included, on a few examples.
 - That the rivals make only legal bets, bluff, and beat players who ignore the map. That they don't
   drop out of a sure profit or play for a sure loss, side pots included, in 1,000 flashes, with
-  and without doubt.
+  and without doubt. That they make a call which breaks even at worst, and none which does at best
+  and might lose, in 5,000 flashes with small stacks.
 - That doubt, its limit and its line follow the bluffs in the reviews, so that one bluff changes
   nothing, and that it halves the return that a call needs, against a model in 120 storms.
 - That the winnings lines give every chip that changed hands and no others, nearest winner first,

@@ -79,7 +79,10 @@ proof fn doubt_never_stops_a_call(rival: Rival, owed: Chips, payout: Payout) {
 // Caution only comes into it when a call could either gain or lose. Doubting the bet halves it.
 fn Rival.is_worth_calling(self, price: F64, payout: Payout, is_doubtful: Bool) -> Bool {
   caution = if is_doubtful { @caution / 2.0 } else { @caution }
-  payout.least >= price or (payout.most >= price and payout.expected >= caution * price)
+
+  // Half a chip doesn't count, since a split pot's odd one may go to the other lookout.
+  could_gain = payout.most >= price + 1.0
+  payout.least >= price or (could_gain and payout.expected >= caution * price)
 }
 
 // A strong hand sometimes lies low, or else a check would always be safe to bet into.

@@ -89,6 +89,13 @@ test "caution decides a close call, but not one that's sure to gain or to lose" 
   expect callers_for_50(49.0, 49.0, 49.0).is_empty()
 }
 
+test "a call needs a chip to gain, unless it's sure to break even" {
+  is_doubtful = each(false, true)
+  expect callers_for_50(49.0, 49.9, 50.0, is_doubtful).is_empty()
+  expect callers_for_50(49.0, 49.9, 51.0, is_doubtful).has(:rosa)
+  expect callers_for_50(50.0, 50.0, 50.0, is_doubtful) == Rival.all
+}
+
 test "a doubted bet needs just half of the usual return, unless it's a sure loss" {
   (rival, needed) =
     each((Rival.ada, 25.0), (Rival.cal, 22.5), (Rival.ivo, 30.0), (Rival.rosa, 15.0))
@@ -150,7 +157,7 @@ test "whatever the stacks, nobody passes up a sure profit or plays for a sure lo
 test "a call that could break even is made if that's its worst, and not if that's its best" {
   set_time_limit(120s)
   var whims = random.new(1), even_at_worst = 0, even_at_best = 0
-  for seed in 0..2000 {
+  for seed in 0..5000 {
     for turn in drawn_turns(seed, deep_stack: 10) {
       if turn.move.owed == 0 { continue }
       view = turn.view
