@@ -1,11 +1,5 @@
 # Notes
 
-## Open question
-- Is it all right that doubt only changes between flashes? It was asked for "while I've made at
-  least two bluffs in this storm", which could include the flash being played. But whether a bet is
-  a bluff depends on my count, so a rival who acted on that before the showdown would break rule 5.
-  So a flash's bets only count once it's finished, as they do in the tells.
-
 ## Rules that must always hold
 1. All five counts come from one strike, which is fixed before the first bet and never moves.
 2. No chip is ever made or lost, and nobody stakes chips that they don't have.
@@ -14,7 +8,8 @@
 5. The computer lookouts bet without knowing anyone else's count, or where the strike was.
 6. A hint never lies, and my ring always has the real strike on it.
 7. Nobody gets to the showdown without matching the highest stake or going all in.
-8. Once a flash is over, I pay no further ante until I press Enter on a blank line.
+8. Once a flash is over, I pay no further ante until I enter a blank line. Spaces just before the
+   end of the input count as one.
 9. The options in the last line, with the same typed lines, play the same game again, word for word.
 10. The winnings lines account for every chip that changed hands, and no others.
 11. Until a flash's showdown, `odds`, `review` and `tells` tell me nothing about its strike or a
@@ -68,10 +63,10 @@
   asks the same question again. `odds` or `tells` with more words after it is an unknown line.
 - A lookout's chance is how likely they are to be the nearest who's still in, given their own count
   and the hints and bets so far, weighed as the rivals weigh them. A tie counts as an equal share.
+  An exact half of a percent may round either way.
 - Those who are all in count toward a bluff's even share. 33% among three is under one, and 20%
   among five isn't, whatever the maker meant by the bet.
-- What a call brings back is from the pot with that call in it, and no later one. Everyone who's in
-  contends for as much of it as they could match.
+- In what a call brings back, everyone who's in contends for as much of the pot as they could match.
 - The N of `review N` is read like a bet's amount, so `01` and `+1` mean 1. Anything else after
   `review`, a flash that isn't over, or having none to show, gets "Only a finished flash can be
   reviewed."

@@ -14,7 +14,10 @@ and pays the pot.
 
 Type `check`, `call`, `bet N`, `raise N` (by N, on top of the call), `all in` or `drop`. There are
 also `map`, `odds`, `review`, `tells`, `help` and `quit`. Between flashes, press Enter alone to go
-on.
+on. Spaces just before the end of the input count as a blank line, so they deal the next flash too.
+
+A game's last line gives the seed that plays it again. Ctrl-C or an input error ends the game
+without its seed.
 
 ```text
 Lightning! You count 11 seconds, and then comes a long roll of thunder.
@@ -46,14 +49,15 @@ Pot 22, you have 98, 6 to call. Your move: call, raise 6-92 or drop?
 ```
 
 You win on the `#`s. A mark covers two places and names one winner, so go by the percentages when
-it's close. They come from the map alone.
+it's close. They come from the map alone. A hill or another mark can hide every `#` on your map.
 
 ## Reading the bets
 
 On your turn, `odds` gives those percentages again, and beside them the same with the bets weighed
 as your rivals weigh them. Your own is your *chance*. If there's something to call, it also says
 what you'd expect to be paid from the pot with your call in it, if nobody else dropped out. That
-counts side pots and your own chips.
+counts side pots and your own chips. What a call brings back leaves out the calls that others have
+yet to make, both here and when a rival weighs one.
 
 ```text
       by map  by bets
@@ -105,7 +109,7 @@ review and the tells.
 
 Your rivals *doubt* you while you've made at least two bluffs in this storm, and those are more than
 a third of your bets and raises. Honest bets can wear the doubt off, and more bluffs can bring it
-back. They go by your row of the tells, so doubt only comes or goes between flashes: until the
+back. They go by your row of the tells, so doubt only changes between flashes: until the
 showdown, they can't know which of your bets were bluffs.
 
 ```text
