@@ -170,8 +170,8 @@ The rules:
   the earlier flashes alone, and stays the same for a whole flash. Which bluffs bring it on, that
   the limit is twice the largest, and which calls it adds, are only tested.
 - **Bluffs.** A bet or raise is never judged a bluff if its maker could see that no rival could win
-  any of what it adds beyond a call. That every other one with less than an even share is judged a
-  bluff, and the counting of bluffs, are only tested.
+  any of what it adds beyond a call. The price of that call, that every other bet with less than an
+  even share is judged a bluff, and the counting of bluffs, are only tested.
 - **Your side.** During a flash, your ring is drawn from your own count, the hints so far and who's
   still in. Your move is the one that your line was read as.
 - **Asking.** On your turn, `odds`, `review` and `tells` change nothing in the game. The odds come
