@@ -1,6 +1,6 @@
 import random
 import ./betting { Betting }
-import ./flash { Flash }
+import ./fixtures { finished_flash }
 import ./hints { Hint }
 
 test "the ring is cut by the hints, and leaves out a rival who dropped" {
@@ -45,9 +45,7 @@ test "wherever the strike was, the ring is drawn through it" {
 }
 
 test "the showdown's thunder reaches the winner's hill" {
-  var weather = random.new(3)
-  var flash = Flash(Betting([100; 5], ante: 2, opener: 0), edit weather)
-  for _ in 0..4 { flash.act(:drop) }
+  flash = finished_flash([100; 5], [:drop, :drop, :drop, :drop])
   expect strike(flash.showdown()) == """
     +-------------------- north ---------------------+
     |                                                |  * the strike

@@ -1,4 +1,5 @@
 import ./chart
+import ./fixtures { bet_to_the_end }
 
 fn flash_at(strike: Point, chips: [Chips; seats]) -> Flash {
   var weather = random.new(1)
@@ -76,15 +77,13 @@ test "any betting comes to an end, with the strike still on every ring" (
   for seat, size in sizes { chips[seat] = Int(size) % 101 }
   var weather = random.new(seed), played = 0
   var flash = Flash(Betting(chips, 2, opener), edit weather)
-  while not flash.betting.is_over() {
-    if flash.betting.turn() is none {
-      _ = flash.next_round()
-      continue
-    }
 
-    // Once the actions run out, everyone calls. A raise that's refused leaves the turn as it was.
-    flash.act(actions.get(played) else Action.call) catch _ {}
-    played += 1
+  // Once the actions run out, everyone calls. A raise that's refused leaves the turn as it was.
+  while not flash.betting.is_over() {
+    bet_to_the_end(edit flash, _ => {
+      played += 1
+      actions.get(played - 1) else Action.call
+    }) catch _ {}
   }
 
   showdown = flash.showdown()

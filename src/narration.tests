@@ -1,5 +1,6 @@
 import random { Rng }
 import ./betting { Action }
+import ./fixtures { bet_to_the_end, finished_flash }
 import ./flash { Flash }
 
 test "each kind of move has its words" {
@@ -26,17 +27,11 @@ test "a move keeps its words after its maker has gone all in" {
     == ["  You bet 5.", "  Ada raises by 50.", "  You call 13, all in!"]
 }
 
-// Returns what's printed below the map, for a strike at (33, 23), nearest to Rosa and then to you.
-fn report(chips: [Chips; seats], actions: [Action]) -> Text {
-  var weather = random.new(3)
-  var flash = Flash(Betting(chips, ante: 2, opener: 0), edit weather)
-  for action in actions { flash.act(action) }
-  while not flash.betting.is_over() { _ = flash.next_round() }
-  showdown(flash.showdown()).lines()[20..].join("\n")
-}
+fn below_the_map(flash: Flash) -> Text { showdown(flash.showdown()).lines()[20..].join("\n") }
 
 test "a showdown says who won what from whom, side pots included" {
-  expect report([50, 240, 0, 200, 10], [:raise(48), :call, :drop, :call]) == """
+  flash = finished_flash([50, 240, 0, 200, 10], [:raise(48), :call, :drop, :call])
+  expect below_the_map(flash) == """
           count  distance  staked  result  chips
     Rosa    4 s   1,280 m      10     +22     32
     You     6 s   1,969 m      50     +30     80
@@ -49,7 +44,7 @@ test "a showdown says who won what from whom, side pots included" {
 }
 
 test "a showdown points out a bluff that worked" {
-  expect report([250, 0, 0, 0, 250], [:raise(9), :drop])
+  expect below_the_map(finished_flash([250, 0, 0, 0, 250], [:raise(9), :drop]))
     .ends_with("\nYou win 2: 2 from Rosa.\nRosa heard it first, but dropped out!")
 }
 
@@ -126,19 +121,12 @@ fn wild_showdown(edit rng: Rng) -> Showdown {
   for seat in 0..seats { chips[seat] = cuts[seat + 1] - cuts[seat] }
 
   var flash = Flash(Betting(chips, ante: 2, opener: rng.below(seats)), edit rng)
-  while not flash.betting.is_over() {
-    seat = flash.betting.turn() else {
-      _ = flash.next_round()
-      continue
-    }
-
-    flash.act(match (rng.below(8), flash.betting.raise_limits(seat)) {
-      (0, _) => :drop
-      (1, some((least, _))) => :raise(least)
-      (2..=4, some((_, most))) => :raise(most)
-      else => :call
-    })
-  }
+  bet_to_the_end(edit flash, view => match (rng.below(8), view.betting.raise_limits(view.seat)) {
+    (0, _) => :drop
+    (1, some((least, _))) => :raise(least)
+    (2..=4, some((_, most))) => :raise(most)
+    else => :call
+  })
 
   flash.showdown()
 }

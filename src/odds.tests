@@ -1,12 +1,5 @@
 import ./betting { Action, Betting }
-import ./valley { Count }
-
-// Seat 0's view, when the betting has opened at seat 1.
-fn view_after(count: Count, actions: [Action]) -> View {
-  var betting = Betting([100; seats], ante: 2, opener: 1)
-  for action in actions { betting.act(action) }
-  View { seat: 0, count, hints: [], betting }
-}
+import ./fixtures { view_after }
 
 test "a strike overhead is a sure win and one across the valley a sure loss, whatever is bet" {
   action = each(Action.call, :raise(98))

@@ -1,6 +1,7 @@
 // Helpers that judge a move by what the real pot would pay, without any of the rivals' odds.
 import random
 import ./betting { Action, Betting }
+import ./fixtures { bet_to_the_end }
 import ./flash { Flash, Turn }
 import ./pot { Chips, Entry, Losses }
 import ./valley { Point, seats }
@@ -13,18 +14,13 @@ pub fn drawn_turns(seed: Int, deep_stack: Chips = 100) -> List<Turn> {
   }
 
   var flash = Flash(Betting(chips, 2, opener: rng.below(seats)), edit rng)
-  while not flash.betting.is_over() {
-    seat = flash.betting.turn() else {
-      _ = flash.next_round()
-      continue
+  bet_to_the_end(edit flash, view => {
+    if rng.chance(0.3) and view.betting.raise_limits(view.seat) is some((least, most)) {
+      return :raise(rng.between(least, min(4 * least, most)))
     }
 
-    if rng.chance(0.3) and flash.betting.raise_limits(seat) is some((least, most)) {
-      flash.act(:raise(rng.between(least, min(4 * least, most))))
-    } else {
-      flash.act(if rng.chance(0.2) { :drop } else { :call })
-    }
-  }
+    if rng.chance(0.2) { :drop } else { :call }
+  })
 
   flash.turns()
 }

@@ -1,25 +1,15 @@
-import random
-import ./betting { Action, Betting }
+import ./fixtures { finished_flash }
 import ./outcomes { could_cost_more_than_a_call, drawn_turns }
-import ./pot { Chips }
 import ./valley { seats }
 
-// The strike is at (33, 23), nearest to Rosa and then to you.
-fn reviewed(chips: [Chips; seats], actions: [Action]) -> Review {
-  var weather = random.new(3)
-  var flash = Flash(Betting(chips, ante: 2, opener: 0), edit weather)
-  for action in actions { flash.act(action) }
-  while not flash.betting.is_over() { _ = flash.next_round() }
-  Review(1, flash)
-}
-
 test "a flash that the antes settle has its hints and no moves" {
-  lines = reviewed([2, 0, 0, 0, 2], []).report().lines().map(line => line.first_bytes(7))
-  expect lines == ["--- Fla", "Hint 1:", "Hint 2:"]
+  report = Review(1, finished_flash([2, 0, 0, 0, 2], [])).report()
+  expect report.lines().map(line => line.first_bytes(7)) == ["--- Fla", "Hint 1:", "Hint 2:"]
 }
 
 test "the tells have everyone's row, and leave out a drop with nothing to call" {
-  review = reviewed([100, 100, 0, 100, 100], [:drop, :raise(10), :drop, :raise(10), :drop])
+  flash = finished_flash([100, 100, 0, 100, 100], [:drop, :raise(10), :drop, :raise(10), :drop])
+  review = Review(1, flash)
   expect tells_table([review, review]) == """
           bets  bluffs  faced  dropped
     You      0       0      0        0

@@ -1,16 +1,10 @@
 import ./betting { Betting }
+import ./fixtures { bet_to_the_end, view_after }
 import ./flash { Flash }
 import ./hints { Hint }
 import ./outcomes { drawn_turns, endings, played, settled }
 import ./pot { Chips }
 import ./valley { Count, Point, Seat, seats }
-
-// The view of seat 0, which is last to act.
-fn view_after(count: Count, actions: [Action]) -> View {
-  var betting = Betting([100; seats], ante: 2, opener: 1)
-  for action in actions { betting.act(action) }
-  View { seat: 0, count, hints: [], betting }
-}
 
 fn Rival.decisions(self, view: View, doubt: Doubt? = none) -> List<Action> {
   var whims = random.new(1)
@@ -236,21 +230,10 @@ fn Habit.decide(self, view: View) -> Action {
 fn gain(habit: Habit, chips: [Chips; seats], seed: u32) -> Int {
   var weather = random.stream(seed, 0), whims = random.stream(seed, 1)
   var flash = Flash(Betting(chips, 2, opener: Int(seed) % seats), edit weather)
-  while not flash.betting.is_over() {
-    seat = flash.betting.turn() else {
-      _ = flash.next_round()
-      continue
-    }
-
-    view = flash.view(seat)
-    flash.act(
-      if seat == 0 {
-        habit.decide(view)
-      } else {
-        Rival.all[seat - 1].decide(view, none, edit whims)
-      }
-    )
-  }
+  bet_to_the_end(edit flash, view => {
+    if view.seat == 0 { return habit.decide(view) }
+    Rival.all[view.seat - 1].decide(view, none, edit whims)
+  })
 
   flash.showdown().chips[0] - chips[0]
 }
