@@ -1,27 +1,18 @@
 // These tests run the real main on a simulated machine.
 import server/scenarios { becomes_true, run_command, start_command }
-
-fn with_game(scene: fn()) { scenarios.run(main, autostart: false, scene) }
-
-fn transcript(arguments: Str, input: Str) -> Text {
-  outcome = run_command(arguments, input: input)
-  expect outcome.exit_code == 0 and outcome.stderr == ""
-  outcome.stdout
-}
-
-// Adds up the standings, which are the five lines before the last.
-fn final_chips(text: Str) -> Int {
-  text.lines().last_items(6)[..5].sum(line => line.words().get(2)?.to_int() else panic("no chips"))
+import ./transcripts {
+  answers, final_chips, next_flash_question, nothing_dealt, standings, transcript, typing,
+  with_game,
 }
 
 test "a storm has a showdown for each flash, and its seed repeats it" with scenarios {
   with_game(() => {
-    input = "drop\n\n".repeat(3)
-    text = transcript("--seed 7 --flashes 3", input)
+    typed = "drop / ".repeat(3)
+    text = transcript("--seed 7 --flashes 3", typed)
     expect text.count("--- Showdown ---") == 3 and text.count("* the strike") == 3
     expect text.contains("The storm has passed.") and text.ends_with("--seed 7 --flashes 3.\n")
-    expect transcript("--seed 7 --flashes 3", input) == text
-    expect transcript("--seed 8 --flashes 3", input).replace("seed 8", "seed 7") != text
+    expect transcript("--seed 7 --flashes 3", typed) == text
+    expect transcript("--seed 8 --flashes 3", typed).replace("seed 8", "seed 7") != text
   })
 }
 
@@ -38,7 +29,7 @@ fn printed_seed(text: Str) -> u64 {
 test "the seed is only printed in the last line" with scenarios {
   arguments = each("--seed 987654321 --flashes 2", "--flashes 2")
   with_game(() => {
-    text = transcript(arguments, "help\nmap\nwhat\ndrop\nhelp\n\ndrop\n")
+    text = transcript(arguments, "help, map, what, drop, help / drop")
     expect text.count("--- Showdown ---") == 2
     seed = printed_seed(text)
     expect text.ends_with("--seed {seed} --flashes 2.\n") and text.count("{seed}") == 1
@@ -46,26 +37,26 @@ test "the seed is only printed in the last line" with scenarios {
 }
 
 test "the last line gives a storm's length, even if the game ended early" with scenarios {
-  input = each("drop\nexit\nqiut\nmap\nno\ndrop\nquit\n", "drop\nexit\n", "drop\n\n".repeat(3))
+  typed = each("drop, exit, qiut, map, no, drop, quit", "drop, exit", "drop / ".repeat(3))
   with_game(() => {
-    expect transcript("--seed 7 --flashes 3", input)
+    expect transcript("--seed 7 --flashes 3", typed)
       .ends_with("\nTo play this storm again, use --seed 7 --flashes 3.\n")
   })
 }
 
 test "the last line leaves out a length of 15" with scenarios {
   with_game(() => {
-    text = transcript("--seed 7", "drop\nhelp\nQUIT\n")
+    text = transcript("--seed 7", "drop, help, QUIT")
     expect text.ends_with("\nTo play this storm again, use --seed 7.\n")
-    expect transcript("--seed 7 --flashes 15", "drop\nhelp\nQUIT\n") == text
+    expect transcript("--seed 7 --flashes 15", "drop, help, QUIT") == text
   })
 }
 
 test "a short storm without a seed can be played again" with scenarios {
   with_game(() => {
-    text = transcript("--flashes 2", "drop\n\ndrop\n")
+    text = transcript("--flashes 2", "drop / drop")
     expect replay_options(text) == "--seed {printed_seed(text)} --flashes 2"
-    expect transcript(replay_options(text), "drop\n\ndrop\n") == text
+    expect transcript(replay_options(text), "drop / drop") == text
   })
 }
 
@@ -101,7 +92,7 @@ test "all that's printed before the first bet follows from your count" with scen
 
 test "the count that you're told is the one that the showdown gives you" with scenarios {
   with_game(() => {
-    lines = transcript("--seed 7", "drop\n\n".repeat(15)).lines()
+    lines = transcript("--seed 7", "drop / ".repeat(15)).lines()
     told = lines.filter(line => line.starts_with("Lightning!"))
     shown = lines.filter(line => line.starts_with("You  ") and line.contains(" s "))
     expect told.size == 15 and shown.size == 15
@@ -114,16 +105,16 @@ test "the game waits at a whole line, and keeps the strike hidden till then" wit
     process = start_command("--seed 7")
     expect becomes_true(1s, () => process.stdout().ends_with("or drop?\n"))
     expect not process.stdout().contains("*") and not process.stdout().contains("Hint 1")
-    process.type_text("drop\n")
+    process.type_text(typing("drop"))
     expect becomes_true(1s, () => process.stdout().ends_with("or type quit.\n"))
-    process.type_text("quit\n")
+    process.type_text(typing("quit"))
     expect process.wait_for_exit(1s) == 0
   })
 }
 
 test "quitting drops out and pays the pot, and so does the end of the input" with scenarios {
   with_game(() => {
-    text = transcript("--seed 7", "quit\n")
+    text = transcript("--seed 7", "quit")
     expect text.contains("You drop out.") and text.contains("You head down the hill")
     expect final_chips(text) == 500
     expect transcript("--seed 7", "") == text
@@ -132,7 +123,7 @@ test "quitting drops out and pays the pot, and so does the end of the input" wit
 
 test "mistakes, the map and help cost nothing, and change nothing" with scenarios {
   with_game(() => {
-    text = transcript("--seed 7", "what\nbet -5\nbet 999\nbet\nmap\nhelp\nquit\n")
+    text = transcript("--seed 7", "what, bet -5, bet 999, bet, map, help, quit")
     for reply in ["I don't know", "too little", "more than you have", "Say how many"] {
       expect text.count(reply) == 1
     }
@@ -157,7 +148,7 @@ fn last_payout(text: Str) -> Text {
 
 test "a lookout who wins a side pot has a line, even if they lost more than that" with scenarios {
   with_game(() => {
-    expect last_payout(transcript("--seed 56", "call\ncall\ncall\n\ncall\ncall\nquit\n")) == """
+    expect last_payout(transcript("--seed 56", "call, call, call / call, call, quit")) == """
       Ada +148, You -46, Rosa -2, Cal -98, Ivo -2
       Ada wins 148: 72 from you, 72 from Cal, 2 from Ivo, 2 from Rosa.
       You win 26: 26 from Cal.
@@ -168,7 +159,7 @@ test "a lookout who wins a side pot has a line, even if they lost more than that
 
 test "three winners have three lines, nearest first" with scenarios {
   with_game(() => {
-    text = transcript("--seed 10193", "all in\n\n".repeat(8) + "all in\nquit\n")
+    text = transcript("--seed 10193", "all in / ".repeat(8) + "all in, quit")
     expect text.count("--- Showdown ---") == 9
     expect last_payout(text) == """
       Ivo +216, Ada -60, Cal -20, You -136
@@ -179,28 +170,20 @@ test "three winners have three lines, nearest first" with scenarios {
   })
 }
 
-const question = "Press Enter for the next flash, or type quit.\n"
-const refusal = "Nothing was dealt. Press Enter alone to go on, or type quit.\n"
-
-// Each lookout's name and chips, as in "Ivo 114, You 98".
-fn standings(text: Str) -> Text {
-  text.lines().last_items(6)[..5].map(line => line.words().list()[1..3].join(" ")).join(", ")
-}
-
 test "trying to leave between flashes costs no ante" with scenarios {
-  (input, refusals) = each(("drop\nexit\nqiut\nmap\nno\ndrop\nquit\n", 5), ("drop\nexit\n", 1))
+  (typed, refusals) = each(("drop, exit, qiut, map, no, drop, quit", 5), ("drop, exit", 1))
   with_game(() => {
-    text = transcript("--seed 7 --flashes 3", input)
+    text = transcript("--seed 7 --flashes 3", typed)
     expect standings(text) == "Ivo 114, You 98, Ada 98, Cal 98, Rosa 92"
-    expect text.count(refusal) == refusals and text.count(question) == refusals + 1
+    expect text.count(nothing_dealt) == refusals and text.count(next_flash_question) == refusals + 1
     expect not text.contains("Flash 2")
   })
 }
 
 test "a blank line deals the next flash, even after a refusal" with scenarios {
   with_game(() => {
-    text = transcript("--seed 7 --flashes 3", "drop\nexit\n\ndrop\n   \ndrop\n")
-    expect text.count(refusal) == 1 and text.count("--- Showdown ---") == 3
+    text = transcript("--seed 7 --flashes 3", "drop, exit / drop,    , drop")
+    expect text.count(nothing_dealt) == 1 and text.count("--- Showdown ---") == 3
     expect standings(text) == "Cal 109, Ivo 105, Rosa 98, You 94, Ada 94"
   })
 }
@@ -208,50 +191,33 @@ test "a blank line deals the next flash, even after a refusal" with scenarios {
 test "any white space is a blank line" with scenarios {
   line = each("\t", " \r", "\u{b}", "\u{a0}\u{3000}")
   with_game(() => {
-    expect transcript("--seed 7", "drop\n{line}\n") == transcript("--seed 7", "drop\n\n")
+    expect transcript("--seed 7", "drop, {line}") == transcript("--seed 7", "drop /")
   })
 }
 
 test "a refusal between flashes asks again, and changes nothing else" with scenarios {
   line = each("call", "all in", "y", " . ", "quit now", "é", "odds")
   with_game(() => {
-    plain = transcript("--seed 7 --flashes 2", "drop\n\ncall\n")
-    expect transcript("--seed 7 --flashes 2", "drop\n{line}\n\ncall\n")
-      == plain.replace(question, "{question}{refusal}\n{question}")
+    plain = transcript("--seed 7 --flashes 2", "drop / call")
+    expect transcript("--seed 7 --flashes 2", "drop, {line} / call") == plain.replace(
+      next_flash_question,
+      "{next_flash_question}{nothing_dealt}\n{next_flash_question}",
+    )
   })
 }
 
 test "help and quit aren't refused between flashes" with scenarios {
-  input = "drop\n" + each("help\n", "h\n", " ? \n") + each("QUIT\n\n", " q \n\n", "")
+  typed = "drop, " + each("help, ", "h, ", " ? , ") + each("QUIT /", " q  /", "")
   with_game(() => {
-    text = transcript("--seed 7", input)
-    expect text.count("Cal is brazen") == 2 and text.count(question) == 2
-    expect not text.contains(refusal) and not text.contains("Flash 2")
+    text = transcript("--seed 7", typed)
+    expect text.count("Cal is brazen") == 2 and text.count(next_flash_question) == 2
+    expect not text.contains(nothing_dealt) and not text.contains("Flash 2")
   })
-}
-
-fn is_question(line: Str) -> Bool { line.ends_with("or drop?") or question == "{line}\n" }
-
-// Plays these lines, and returns the answer to each that begins with the command. Checks that the
-// same question follows each answer.
-fn answers(command: Str, arguments: Str, typed: [Text]) -> List<Text> {
-  lines = transcript(arguments, typed.join("\n") + "\n").lines()
-  asked = List.filled_by(lines.size, at => at).filter(at => is_question(lines[at]))
-  var found = List<Text>()
-  for at, line in typed {
-    if not line.lower_ascii().trim().starts_with(command) { continue }
-    expect lines[asked[at + 1]] == lines[asked[at]]
-
-    // The question between flashes has a blank line above it.
-    found.push(lines[asked[at] + 1..asked[at + 1]].join("\n").trim_suffix("\n"))
-  }
-
-  found
 }
 
 test "odds weighs the bets, and prices a call if there is one" with scenarios {
   with_game(() => {
-    shown = answers("odds", "--seed 7 --flashes 3", ["odds", "call", "ODDS", "quit"])
+    shown = answers("odds", "--seed 7 --flashes 3", "odds, call, ODDS, quit")
     expect shown[0] == """
             by map  by bets
       You      11%       1%
@@ -270,9 +236,7 @@ test "odds weighs the bets, and prices a call if there is one" with scenarios {
   })
 }
 
-const side_pot_game: List<Text> = [
-  "call", "call", "call", "", "call", "odds", "call", "review", "quit",
-]
+const side_pot_game = "call, call, call / call, odds, call, review, quit"
 
 test "odds counts a side pot that the likely winner can't reach" with scenarios {
   with_game(() => {
@@ -306,7 +270,7 @@ test "a review between flashes gives each move's count, chance and bluff" with s
 
 test "a review in mid-flash shows the flash before, and a number goes further back" with scenarios {
   with_game(() => {
-    typed: List<Text> = ["call", "call", "call", "", "review", "drop", "", "review 1", "quit"]
+    typed = "call, call, call / review, drop / review 1, quit"
     shown = answers("review", "--seed 7 --flashes 3", typed)
     expect shown[0] == """
       --- Flash 1 in review ---
@@ -327,7 +291,7 @@ test "a review in mid-flash shows the flash before, and a number goes further ba
         You call 19. (11 s, <1%)
       """
     expect shown[1] == shown[0]
-    text = transcript("--seed 7 --flashes 3", typed.join("\n"))
+    text = transcript("--seed 7 --flashes 3", typed, ends_line: false)
     expect text.count("--- Showdown ---") == 3 and text.count("in review") == 2
   })
 }
@@ -337,7 +301,7 @@ const not_reviewed = "Only a finished flash can be reviewed."
 test "a flash can't be reviewed while it's being played" with scenarios {
   line = each("review 2", "review 3", "review -1", "review -9223372036854775808")
   with_game(() => {
-    expect answers("review", "--seed 7", ["drop", "", line, "quit"]) == [not_reviewed]
+    expect answers("review", "--seed 7", "drop / {line}, quit") == [not_reviewed]
   })
 }
 
@@ -348,9 +312,7 @@ fn rows_of(tells: Str) -> Text {
 
 test "the tells only count the flashes that are finished" with scenarios {
   with_game(() => {
-    typed: List<Text> = [
-      "call", "call", "call", "tells", "", "call", "tells", "call", "tells", "quit",
-    ]
+    typed = "call, call, call, tells / call, tells, call, tells, quit"
     shown = answers("tells", "--seed 56", typed)
     expect rows_of(shown[0]) == "You 0 0 3 0, Ada 2 0 1 1, Cal 0 0 1 1, Ivo 0 0 1 1, Rosa 1 0 2 0"
     expect shown[1] == shown[0]
@@ -367,32 +329,29 @@ test "the tells only count the flashes that are finished" with scenarios {
 
 test "asking with nothing to show is refused, and deals nothing" with scenarios {
   with_game(() => {
-    typed: List<Text> = [
-      "review", "review 1", "tells", "drop", "review 2", "review 0", "review x", "review 1 1",
-      "odds", "quit",
-    ]
+    typed = "review, review 1, tells, drop, review 2, review 0, review x, review 1 1, odds, quit"
     arguments = "--seed 7 --flashes 3"
     expect answers("review", arguments, typed) == List.filled_by(6, _ => copy not_reviewed)
     expect rows_of(answers("tells", arguments, typed)[0])
       == "You 0 0 0 0, Ada 0 0 0 0, Cal 0 0 0 0, Ivo 0 0 0 0, Rosa 0 0 0 0"
-    text = transcript(arguments, typed.join("\n"))
-    expect text.count(refusal) == 1 and not text.contains("Flash 2")
+    text = transcript(arguments, typed, ends_line: false)
+    expect text.count(nothing_dealt) == 1 and not text.contains("Flash 2")
     expect standings(text).contains("You 98")
   })
 }
 
 test "a showdown only names those who bluffed in that flash" with scenarios {
   with_game(() => {
-    (first, second) = transcript("--seed 56", side_pot_game.join("\n")).cut_text("=== Flash 2")
+    (first, second) = transcript("--seed 56", side_pot_game).cut_text("=== Flash 2")
     expect not first.contains("bluffing")
     expect second?.count("bluffing") == 1
-      and second?.contains("\nCal was bluffing.\n\n{question}") == true
+      and second?.contains("\nCal was bluffing.\n\n{next_flash_question}") == true
   })
 }
 
 test "a showdown ends with the bluffers in seat order" with scenarios {
   with_game(() => {
-    expect transcript("--seed 7 --flashes 3", "raise 30\nquit\n").contains("""
+    expect transcript("--seed 7 --flashes 3", "raise 30, quit").contains("""
       Ivo heard it first, but dropped out!
       You were bluffing.
       Rosa was bluffing.
@@ -404,7 +363,7 @@ test "a showdown ends with the bluffers in seat order" with scenarios {
 
 test "the last showdown is followed by its review and the tells" with scenarios {
   with_game(() => {
-    text = transcript("--seed 2 --flashes 1", "drop\n")
+    text = transcript("--seed 2 --flashes 1", "drop")
     expect text.lines()[..text.lines().size - 6].join("\n").ends_with("""
       Ada wins 8: 2 from you, 2 from Cal, 2 from Ivo, 2 from Rosa.
       Ada was bluffing.
@@ -431,7 +390,7 @@ test "the last showdown is followed by its review and the tells" with scenarios 
 
 test "going broke brings the review and the tells too" with scenarios {
   with_game(() => {
-    lines = transcript("--seed 7", "all in\n").lines()
+    lines = transcript("--seed 7", "all in").lines()
     blocks = lines.split_where(line => line.is_empty()).list()
     [review, tells, farewell] = blocks.last_items(3) else panic("too little was printed")
     expect review[0] == "--- Flash 1 in review ---"
@@ -444,9 +403,9 @@ test "going broke brings the review and the tells too" with scenarios {
 }
 
 test "nothing is reviewed unasked after quitting, even in the last flash" with scenarios {
-  input = each("", "drop\n", "drop\n\n", "call\ncall\ncall\n\ndrop\n\n") + each("quit\n", "")
+  typed = each("", "drop, ", "drop / ", "call, call, call / drop / ") + each("quit", "")
   with_game(() => {
-    text = transcript("--seed 7 --flashes 3", input)
+    text = transcript("--seed 7 --flashes 3", typed)
     expect not text.contains("in review") and not text.contains("faced  dropped")
   })
 }
@@ -473,8 +432,8 @@ fn moves_in(number: Int, text: Str) -> Text {
   flash.lines().filter(line => line.starts_with("  ")).map(line => line.trim()).join(" ")
 }
 
-const one_bet_a_flash = "bet 2\ndrop\n\nbet 2\ndrop\n\nbet 2\ndrop\n"
-const two_bets = "bet 2\nbet 2\ndrop\n\n"
+const one_bet_a_flash = "bet 2, drop / bet 2, drop / bet 2, drop"
+const two_bets = "bet 2, bet 2, drop / "
 
 test "after a bluff in each of two flashes, Ada calls your bet but not Cal's" with scenarios {
   with_game(() => {
@@ -495,7 +454,7 @@ test "after a bluff in each of two flashes, Ada calls your bet but not Cal's" wi
 
 test "two bluffs in one flash count as two, and a review doesn't mention doubt" with scenarios {
   with_game(() => {
-    text = transcript("--seed 53 --flashes 2", two_bets + "bet 2\ndrop\n")
+    text = transcript("--seed 53 --flashes 2", two_bets + "bet 2, drop")
     expect doubts(text) == [none, 4] and text.contains("--- Flash 2 in review ---")
     expect moves_in(2, text).contains("You bet 2. Ada calls 2.")
     expect standings(text) == "Cal 110, Rosa 110, Ivo 96, Ada 94, You 90"
@@ -505,7 +464,7 @@ test "two bluffs in one flash count as two, and a review doesn't mention doubt" 
 // It's the raise that has to be within the limit, and not Ada's price.
 test "your raise is doubted, but not the bet before it or the raise after it" with scenarios {
   with_game(() => {
-    text = transcript("--seed 2175 --flashes 2", "bet 2\nbet 5\ndrop\n\nraise 9\ndrop\n")
+    text = transcript("--seed 2175 --flashes 2", "bet 2, bet 5, drop / raise 9, drop")
     expect doubts(text) == [none, 10]
     expect moves_in(2, text)
       == "Cal bets 9. Ivo drops out. Rosa drops out. You raise by 9. Ada calls 18. "
@@ -515,7 +474,7 @@ test "your raise is doubted, but not the bet before it or the raise after it" wi
 
 test "once a rival has raised over your bet, the others need their usual return" with scenarios {
   with_game(() => {
-    text = transcript("--seed 1642 --flashes 2", two_bets + "bet 2\ndrop\n")
+    text = transcript("--seed 1642 --flashes 2", two_bets + "bet 2, drop")
     expect doubts(text) == [none, 4]
     expect moves_in(2, text)
       == "Cal checks. Ivo checks. Rosa checks. You bet 2. Ada drops out. Cal raises by 12. "
@@ -537,8 +496,8 @@ test "one bluff brings no doubt" with scenarios {
 
 test "honest bets wear doubt off, once the bluffs are just a third" with scenarios {
   with_game(() => {
-    input = "drop\n\n" + "bet 2\nbet 2\nbet 2\n\n".repeat(2) + "bet 2\ndrop\n"
-    text = transcript("--seed 266 --flashes 4", input)
+    typed = "drop / " + "bet 2, bet 2, bet 2 / ".repeat(2) + "bet 2, drop"
+    text = transcript("--seed 266 --flashes 4", typed)
     expect doubts(text) == [none, none, 4, none]
     moves = moves_in(3, text)
     expect moves.cut_text("You bet 2. ").1?.starts_with("Ada calls 2.") == true
@@ -551,7 +510,7 @@ test "honest bets wear doubt off, once the bluffs are just a third" with scenari
 
 test "two bluffs of 2 chips don't get a raise of 84 called" with scenarios {
   with_game(() => {
-    text = transcript("--seed 999 --flashes 3", "bet 2\nbet 2\ncall\n\ndrop\n\nall in\n")
+    text = transcript("--seed 999 --flashes 3", "bet 2, bet 2, call / drop / all in")
     expect doubts(text) == [none, 4, 4]
     expect standings(text) == "Cal 118, You 106, Ada 94, Ivo 94, Rosa 88"
     replies = moves_in(3, text).cut_text("You raise by 84, all in! ").1 else panic("no raise")
@@ -561,12 +520,12 @@ test "two bluffs of 2 chips don't get a raise of 84 called" with scenarios {
 
 test "a bet that's just at the limit is doubted, and one of a chip more isn't" with scenarios {
   with_game(() => {
-    at_limit = transcript("--seed 1791 --flashes 2", two_bets + "bet 4\ndrop\n")
+    at_limit = transcript("--seed 1791 --flashes 2", two_bets + "bet 4, drop")
     expect doubts(at_limit) == [none, 4]
     expect moves_in(2, at_limit).contains("You bet 4. Ada calls 4.")
     expect standings(at_limit) == "Ada 131, Cal 110, Ivo 96, You 88, Rosa 75"
 
-    over = transcript("--seed 1791 --flashes 2", two_bets + "bet 5\ndrop\n")
+    over = transcript("--seed 1791 --flashes 2", two_bets + "bet 5, drop")
     expect moves_in(2, over).contains("You bet 5. Ada drops out.")
     expect moves_in(2, over).contains("Rosa calls 5.")
     expect standings(over) == "Rosa 111, Cal 110, Ada 96, Ivo 96, You 87"
@@ -575,7 +534,7 @@ test "a bet that's just at the limit is doubted, and one of a chip more isn't" w
 
 test "a raise that's over the limit needs the usual return" with scenarios {
   with_game(() => {
-    text = transcript("--seed 2175 --flashes 2", two_bets + "raise 9\ndrop\n")
+    text = transcript("--seed 2175 --flashes 2", two_bets + "raise 9, drop")
     expect doubts(text) == [none, 4]
     expect moves_in(2, text)
       == "Cal bets 9. Ivo drops out. Rosa drops out. You raise by 9. Ada drops out. "
@@ -586,13 +545,10 @@ test "a raise that's over the limit needs the usual return" with scenarios {
 
 test "the help explains doubt and its limit" with scenarios {
   with_game(() => {
-    text = transcript("--seed 7", "help\n")
+    text = transcript("--seed 7", "help")
     expect text.count("they doubt you") == 2 and text.count("twice your largest bluff") == 2
   })
 }
-
-// Turns "bet 2, call / drop" into typed lines, with a blank one for each slash.
-fn typing(moves: Str) -> Text { moves.replace(" / ", "\n\n").replace(", ", "\n") + "\n" }
 
 // The lines that begin with these words, in a flash's review.
 fn reviewed(words: Str, number: Int, text: Str) -> List<Text> {
@@ -605,12 +561,10 @@ fn reviewed(words: Str, number: Int, text: Str) -> List<Text> {
 fn closing_tells(text: Str) -> Text { rows_of(text.split_text("\n\n").list().last_items(2)[0]) }
 
 test "a bet that's sure to win its side pot isn't a bluff" with scenarios {
-  input = typing(
-    "drop / drop / bet 2, call, bet 2 / bet 2, bet 2, bet 2 / bet 2, bet 2, bet 2 / drop / "
-      + "bet 4, bet 4, bet 4 / bet 4, bet 4, bet 4"
-  )
+  typed = "drop / drop / bet 2, call, bet 2 / bet 2, bet 2, bet 2 / bet 2, bet 2, bet 2 / drop / "
+    + "bet 4, bet 4, bet 4 / bet 4, bet 4, bet 4"
   with_game(() => {
-    text = transcript("--seed 127 --flashes 8", input)
+    text = transcript("--seed 127 --flashes 8", typed)
     expect doubts(text)[7] == 8
     [first, second, third] = reviewed("You bet", 8, text) else panic("not three bets")
     expect first.ends_with("a bluff)") and second.ends_with("a bluff)")
@@ -621,7 +575,7 @@ test "a bet that's sure to win its side pot isn't a bluff" with scenarios {
 
 test "a rival who's sure to win the side pot isn't named for a bluff" with scenarios {
   with_game(() => {
-    text = transcript("--seed 11282 --flashes 2", typing("call, call, call / call"))
+    text = transcript("--seed 11282 --flashes 2", "call, call, call / call")
     expect reviewed("Ada bets 21", 2, text) == ["Ada bets 21. (15 s, 0%)"]
     second = text.cut_text("=== Flash 2").1 else panic("no second flash")
     expect second.contains("Cal was bluffing.") and not second.contains("Ada was bluffing.")
@@ -630,9 +584,9 @@ test "a rival who's sure to win the side pot isn't named for a bluff" with scena
 }
 
 test "a raise that nobody can match isn't a bluff, and brings no doubt" with scenarios {
-  input = typing("call, call, bet 19 / raise 14, raise 60, review / drop")
+  typed = "call, call, bet 19 / raise 14, raise 60, review / drop"
   with_game(() => {
-    text = transcript("--seed 11316 --flashes 3", input)
+    text = transcript("--seed 11316 --flashes 3", typed)
     expect reviewed("You raise", 2, text)
       == ["You raise by 14. (12 s, <1%, a bluff)", "You raise by 60. (12 s, 0%)"]
     expect doubts(text) == [none, none, none]
@@ -641,22 +595,20 @@ test "a raise that nobody can match isn't a bluff, and brings no doubt" with sce
 }
 
 test "a raise that can be partly matched is a bluff, and counts at its full size" with scenarios {
-  input = typing("call, call, call / raise 10, raise 41")
+  typed = "call, call, call / raise 10, raise 41"
   with_game(() => {
-    text = transcript("--seed 626 --flashes 2", input)
+    text = transcript("--seed 626 --flashes 2", typed)
     expect reviewed("You raise by 41", 2, text) == ["You raise by 41. (11 s, 10%, a bluff)"]
-    expect doubts(transcript("--seed 626 --flashes 3", input + "\n")) == [none, none, 82]
+    expect doubts(transcript("--seed 626 --flashes 3", "{typed} /")) == [none, none, 82]
   })
 }
 
 test "Rosa doesn't call 6 for a side pot of 6" with scenarios {
-  input = typing(
-    "drop / drop / drop / bet 2, bet 2, drop / bet 2, bet 2, bet 2, drop / drop / "
-      + "bet 4, bet 4, bet 4 / drop / bet 4, bet 4, drop / bet 4, drop / bet 6, drop / call / "
-      + "bet 6, call, bet 6, bet 6 / drop / bet 6"
-  )
+  typed = "drop / drop / drop / bet 2, bet 2, drop / bet 2, bet 2, bet 2, drop / drop / "
+    + "bet 4, bet 4, bet 4 / drop / bet 4, bet 4, drop / bet 4, drop / bet 6, drop / call / "
+    + "bet 6, call, bet 6, bet 6 / drop / bet 6"
   with_game(() => {
-    text = transcript("--seed 12062", input)
+    text = transcript("--seed 12062", typed)
     expect doubts(text) == [none, none, none, none, 4, 4, 4, 8, 8, 8, 8, 12, 12, 12, 12]
     expect moves_in(15, text)
       .ends_with("You bet 6. Ada calls 3, all in! Cal drops out. Ivo drops out. Rosa drops out.")
@@ -677,9 +629,9 @@ table Line    | text: Str {
 test "whatever is typed, the game ends with 500 chips" (seed: u64, lines: List<Line>)
     with scenarios {
   // With a blank line after each, the game is sure to get past the question between flashes.
-  input = lines.map(line => line.text).join(each("\n", "\n\n"))
+  typed = lines.map(line => line.text).join(each(", ", " / "))
   with_game(() => {
-    expect final_chips(transcript("--seed {seed} --flashes 3", input)) == 500
+    expect final_chips(transcript("--seed {seed} --flashes 3", typed, ends_line: false)) == 500
   })
 }
 
@@ -694,10 +646,10 @@ test "the last line's options and the same typed lines play the same game again"
   var options = List<Text>()
   if seed is some(number) { options.push("--seed {number}") }
   if length is some(number) { options.push("--flashes {number}") }
-  input = lines.map(line => "{line.text}\n\n").join("")
+  typed = lines.map(line => "{line.text} / ").join("")
   with_game(() => {
-    text = transcript(options.join(" "), input)
-    expect transcript(replay_options(text), input) == text
+    text = transcript(options.join(" "), typed)
+    expect transcript(replay_options(text), typed) == text
   })
 }
 

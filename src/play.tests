@@ -5,15 +5,21 @@ import ./hints { Hint }
 import ./odds
 import ./outcomes { could_cost_more_than_a_call }
 import ./pot { Chips }
+import ./transcripts { replies, typing }
 import ./valley { Count, Point }
 
 with Stdin = FakeStdin.new(""), Stdout, Console = FakeStdout.new()
 
+// Forgets what has been printed, and types these lines.
+fn type_in(lines: Str) {
+  Stdin.input = typing(lines).into_bytes()
+  Stdout.out.clear()
+}
+
 // Plays one flash, in which the player looks at the map and calls at each turn. The rivals always
 // start with the same whims, so these flashes differ only in their strikes and hints.
 fn played_flash(weather: Int) -> Flash {
-  Stdin.input = copy "map\ncall\n".repeat(20).bytes
-  Stdout.out.clear()
+  type_in("map, call, ".repeat(20))
   var session = Session { ..Session(1, seed: 0), game: Game(1, random.new(1 + weather)) }
   session.play_flash()
   session.game.flash
@@ -128,18 +134,17 @@ test "each bit of the seed changes the storm" (seed: u64) {
   expect Set.of(seeds.map(other => strikes(Session(6, other).game))).size == seeds.size
 }
 
-// Plays a whole storm on this input, and returns the session as it ended.
-fn played_storm(length: FlashNumber, seed: u64, input: Str) -> Session {
-  Stdin.input = copy input.bytes
-  Stdout.out.clear()
+// Plays a whole storm with these typed lines, and returns the session as it ended.
+fn played_storm(length: FlashNumber, seed: u64, typed: Str) -> Session {
+  type_in(typed)
   var session = Session(length, seed)
   session.play_storm()
   session
 }
 
 test "quitting ends the storm, in a flash or after it, whatever is typed next" {
-  input = each("", "drop\n") + each("quit\n", "q\n")
-  expect played_storm(5, seed: 7, input + "\ndrop\n".repeat(20)).game.number == 1
+  typed = each("", "drop, ") + each("quit", "q")
+  expect played_storm(5, seed: 7, typed + " / drop".repeat(20)).game.number == 1
 }
 
 fn has_ended_with(reason: Str, chips: [Chips; seats]) -> Bool {
@@ -151,7 +156,7 @@ const broke = "You're out of chips, and it's a long, wet walk home."
 test "the storm ends after its last flash, or when the player is broke, with the real standings" {
   var early_ends = 0
   for seed in 0..20 {
-    game = played_storm(6, u64(seed), "all in\n\n".repeat(100)).game
+    game = played_storm(6, u64(seed), "all in / ".repeat(100)).game
     chips = game.flash.showdown().chips
     expect game.number == 6 or chips[you] == 0
     expect has_ended_with(if chips[you] == 0 { broke } else { "The storm has passed." }, chips)
@@ -165,7 +170,7 @@ test "the storm ends after its last flash, or when the player is broke, with the
 test "the storm ends when the player has every chip" {
   var session = Session(6, seed: 0)  // The first strike is nearest to the player.
   for action in [Action.raise(98), :call, :call, :call, :call] { session.game.act(action) }
-  Stdin.input = copy "\n".repeat(10).bytes
+  type_in(" / ".repeat(5))
   session.play_storm()
   expect session.game.number == 1
   expect has_ended_with("Every chip in the valley is yours!", [500, 0, 0, 0, 0])
@@ -194,25 +199,14 @@ fn drawn_lines(seed: u64) -> List<Text> {
   List.filled_by(40, _ => copy move_lines[rng.below(move_lines.size)]).flat_map(line => [line, ""])
 }
 
-// All that was printed, cut at each question. The nth piece is the reply to the nth typed line.
-fn replies() -> List<Text> {
-  var pieces: List<Text> = [""]
-  for line in Stdout.out.utf8_lossy().lines() {
-    pieces[pieces.size - 1].add("{line}\n")
-    if line.ends_with("or drop?") or line.starts_with("Press Enter for") { pieces.push("") }
-  }
-
-  pieces
-}
-
 test "with or without asking, the same moves play the same game, word for word" (seed: u64) {
   set_time_limit(120s)
   request = each("odds", "review", "review 1", "review x", "tells")
   lines = drawn_lines(seed)
-  _ = played_storm(2, seed, lines.map(line => "{line}\n").join("") + "quit\n")
-  plain = replies()
-  _ = played_storm(2, seed, lines.map(line => "{request}\n{line}\n").join("") + "{request}\nquit\n")
-  asked = replies()
+  _ = played_storm(2, seed, lines.map(line => "{line}, ").join("") + "quit")
+  plain = replies(Stdout.out.utf8_lossy())
+  _ = played_storm(2, seed, lines.map(line => "{request}, {line}, ").join("") + "{request}, quit")
+  asked = replies(Stdout.out.utf8_lossy())
   expect asked.size == 2 * plain.size - 1
   for at, reply in plain { expect asked[2 * at] == reply }
 }
@@ -220,15 +214,14 @@ test "with or without asking, the same moves play the same game, word for word" 
 test "in flashes that the player can't tell apart, asking gets the same answers" {
   set_time_limit(120s)
   var earlier = Map<Knowledge, Text>(), late_comparisons = 0
-  start = played_storm(2, seed: 7, "drop\nquit\n")
+  start = played_storm(2, seed: 7, "drop, quit")
   for weather in 0..600 {
     // The first flash is always the same one, and the second has other weather each time.
     var session = Session { ..start, game: Game(1, random.new(1 + weather)), has_quit: false }
-    Stdin.input = copy "odds\nreview\nreview 2\ntells\ncall\n".repeat(20).bytes
-    Stdout.out.clear()
+    type_in("odds, review, review 2, tells, call, ".repeat(20))
     session.play_flash()
     flash = session.game.flash
-    pieces = replies()
+    pieces = replies(Stdout.out.utf8_lossy())
     var turns = 0
     for at, move in flash.betting.moves {
       if move.seat != you { continue }
@@ -345,8 +338,8 @@ test "the reviews, the bluffers and the tells agree with what was printed in pla
   set_time_limit(120s)
   var flashes = 0, bluffs = 0
   for seed in 0..200 {
-    input = drawn_lines(u64(seed)).map(line => "odds\n{line}\n").join("") + "odds\nquit\n"
-    session = played_storm(6, u64(seed), input)
+    typed = drawn_lines(u64(seed)).map(line => "odds, {line}, ").join("") + "odds, quit"
+    session = played_storm(6, u64(seed), typed)
     text = Stdout.out.utf8_lossy()
     var tells = [[0; 4]; seats], replayed = Session(6, u64(seed)).game
     for at, printed in text.split_text("\n=== Flash ").list()[1..] {
@@ -404,10 +397,9 @@ test "doubt follows the bluffs in the reviews so far, and the rivals move as a m
 
       // While they're doubted, the player mostly bets on a low count, so that it can wear off.
       is_betting = not is_doubted or session.your_view().count <= 5 or session.game.number % 5 == 0
-      three_bets = List.filled_by(3, _ => "bet {sizes[rng.below(sizes.size)]}\n").join("")
-      typed = if is_betting { "{three_bets}drop\n" } else { "check\ndrop\n" }
-      Stdin.input = copy typed.repeat(30).bytes
-      Stdout.out.clear()
+      three_bets = List.filled_by(3, _ => "bet {sizes[rng.below(sizes.size)]}, ").join("")
+      typed = if is_betting { "{three_bets}drop, " } else { "check, drop, " }
+      type_in(typed.repeat(30))
       var whims = copy session.whims
       session.play_flash()
       expect Stdout.out.utf8_lossy().count("doubt") == if is_doubted { 1 } else { 0 }
@@ -444,12 +436,12 @@ test "doubt follows the bluffs in the reviews so far, and the rivals move as a m
 // away.
 test "a rival's answer to a bet doesn't depend on whether it's a bluff" {
   set_time_limit(120s)
-  start = played_storm(2, seed: 574, "bet 2\ndrop\nquit\n")
+  start = played_storm(2, seed: 574, "bet 2, drop, quit")
   expect review.answer(:tells, start.finished).lines()[1].words().list()[..3] == ["You", "1", "1"]
   var earlier = Map<Knowledge, (Action, Bool)>(), comparisons = 0
   for weather in 0..600 {
     var session = Session { ..start, game: Game(1, random.new(1 + weather)), has_quit: false }
-    Stdin.input = copy "bet 2\ndrop\n".repeat(2).bytes
+    type_in("bet 2, drop, ".repeat(2))
     session.play_flash()
     flash = session.game.flash
     has_bluffed = Review(1, flash).bluffers().has(you)

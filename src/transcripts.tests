@@ -1,0 +1,73 @@
+// Helpers that type into the real main, on a simulated machine, and read what it printed.
+import server/scenarios { run_command }
+import ./main
+
+// Tests write typed lines as the tickets do. In "bet 2, call / drop", a comma ends a line and a
+// slash is a blank line. Unless `ends_line` is set, the input stops before the last line's end.
+pub fn typing(lines: Str, ends_line: Bool = true) -> Text {
+  input = lines.replace(" / ", "\n\n").replace(" /", "\n\n").replace(", ", "\n")
+  if not ends_line or input.is_empty() or input.ends_with("\n") { input } else { input + "\n" }
+}
+
+test typing {
+  "", true                    => ""
+  "bet 2, call / drop", true  => "bet 2\ncall\n\ndrop\n"
+  "bet 2, call / drop", false => "bet 2\ncall\n\ndrop"
+  "drop /", true              => "drop\n\n"
+  "drop / drop / ", true      => "drop\n\ndrop\n\n"
+  "drop,  q , ", true         => "drop\n q \n"
+}
+
+pub fn with_game(scene: fn()) { scenarios.run(main.main, autostart: false, scene) }
+
+pub fn transcript(arguments: Str, typed: Str, ends_line: Bool = true) -> Text {
+  outcome = run_command(arguments, input: typing(typed, ends_line))
+  expect outcome.exit_code == 0 and outcome.stderr == ""
+  outcome.stdout
+}
+
+pub const next_flash_question = "Press Enter for the next flash, or type quit.\n"
+pub const nothing_dealt = "Nothing was dealt. Press Enter alone to go on, or type quit.\n"
+
+// Cuts a transcript after each question. Piece n is the reply to the nth typed line.
+pub fn replies(text: Str) -> List<Text> {
+  var pieces: List<Text> = [""]
+  for line in text.lines() {
+    pieces[pieces.size - 1].add("{line}\n")
+    if line.ends_with("or drop?") or "{line}\n" == next_flash_question { pieces.push("") }
+  }
+
+  pieces
+}
+
+// Plays these lines, and returns the answer to each that begins with the command. Checks that the
+// same question follows each answer.
+pub fn answers(command: Str, arguments: Str, typed: Str) -> List<Text> {
+  pieces = replies(transcript(arguments, typed))
+  var found = List<Text>()
+  for at, line in typing(typed).lines() {
+    if not line.lower_ascii().trim().starts_with(command) { continue }
+    reply = pieces[at + 1].lines()
+    expect reply.last() == pieces[at].lines().last()
+
+    // The question between flashes has a blank line above it.
+    found.push(reply[..reply.size - 1].join("\n").trim_suffix("\n"))
+  }
+
+  found
+}
+
+// Each lookout's name and chips, from the five lines before the last.
+fn standing_rows(text: Str) -> List<(Text, Int)> {
+  text.lines().last_items(6)[..5].map(line => {
+    [_, name, chips, _] = line.words().list() else panic("not a row of the standings")
+    (copy name, chips.to_int() else panic("no chips"))
+  })
+}
+
+// As in "Ivo 114, You 98".
+pub fn standings(text: Str) -> Text {
+  standing_rows(text).map(((name, chips)) => "{name} {chips}").join(", ")
+}
+
+pub fn final_chips(text: Str) -> Int { standing_rows(text).sum(((_, chips)) => chips) }
