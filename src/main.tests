@@ -1,8 +1,8 @@
 // These tests run the real main on a simulated machine.
 import server/scenarios { becomes_true, run_command, start_command }
 import ./transcripts {
-  answers, final_chips, next_flash_question, nothing_dealt, standings, transcript, typing,
-  with_game,
+  answers, final_chips, next_flash_question, nothing_dealt, rows_of, side_pot_game, standings,
+  transcript, typing, with_game,
 }
 
 test "a storm has a showdown for each flash, and its seed repeats it" with scenarios {
@@ -236,8 +236,6 @@ test "odds weighs the bets, and prices a call if there is one" with scenarios {
   })
 }
 
-const side_pot_game = "call, call, call / call, odds, call, review, quit"
-
 test "odds counts a side pot that the likely winner can't reach" with scenarios {
   with_game(() => {
     expect answers("odds", "--seed 56", side_pot_game)[0] == """
@@ -305,11 +303,6 @@ test "a flash can't be reviewed while it's being played" with scenarios {
   })
 }
 
-// The rows of a table of tells, as in "You 0 0 3 0, Ada 2 0 1 1".
-fn rows_of(tells: Str) -> Text {
-  tells.lines()[1..].map(row => row.words().list().join(" ")).join(", ")
-}
-
 test "the tells only count the flashes that are finished" with scenarios {
   with_game(() => {
     typed = "call, call, call, tells / call, tells, call, tells, quit"
@@ -337,27 +330,6 @@ test "asking with nothing to show is refused, and deals nothing" with scenarios 
     text = transcript(arguments, typed, ends_line: false)
     expect text.count(nothing_dealt) == 1 and not text.contains("Flash 2")
     expect standings(text).contains("You 98")
-  })
-}
-
-test "a showdown only names those who bluffed in that flash" with scenarios {
-  with_game(() => {
-    (first, second) = transcript("--seed 56", side_pot_game).cut_text("=== Flash 2")
-    expect not first.contains("bluffing")
-    expect second?.count("bluffing") == 1
-      and second?.contains("\nCal was bluffing.\n\n{next_flash_question}") == true
-  })
-}
-
-test "a showdown ends with the bluffers in seat order" with scenarios {
-  with_game(() => {
-    expect transcript("--seed 7 --flashes 3", "raise 30, quit").contains("""
-      Ivo heard it first, but dropped out!
-      You were bluffing.
-      Rosa was bluffing.
-
-      You head down the hill
-      """)
   })
 }
 
@@ -407,212 +379,6 @@ test "nothing is reviewed unasked after quitting, even in the last flash" with s
   with_game(() => {
     text = transcript("--seed 7 --flashes 3", typed)
     expect not text.contains("in review") and not text.contains("faced  dropped")
-  })
-}
-
-// What was printed of each flash before its showdown.
-fn flashes_of(text: Str) -> List<Text> {
-  text.split_text("\n=== Flash ").list()[1..].map(rest => copy rest.cut_text("--- Showdown ---").0)
-}
-
-fn limit_in(line: Str) -> Int? {
-  line.strip_prefix("Your rivals doubt your bets of up to ")?.strip_suffix(" chips.")?.to_int()
-}
-
-// The limit in each flash's doubt line, which mustn't be anywhere else.
-fn doubts(text: Str) -> List<Int?> {
-  found = flashes_of(text).map(flash => limit_in(flash.lines()[2]))
-  expect text.count("Your rivals doubt") == found.count(limit => limit is not none)
-  found
-}
-
-// A flash's moves, as in "Cal bets 9. Ivo drops out."
-fn moves_in(number: Int, text: Str) -> Text {
-  flash = flashes_of(text)[number - 1]
-  flash.lines().filter(line => line.starts_with("  ")).map(line => line.trim()).join(" ")
-}
-
-const one_bet_a_flash = "bet 2, drop / bet 2, drop / bet 2, drop"
-const two_bets = "bet 2, bet 2, drop / "
-
-test "after a bluff in each of two flashes, Ada calls your bet but not Cal's" with scenarios {
-  with_game(() => {
-    text = transcript("--seed 574 --flashes 3", one_bet_a_flash)
-    expect doubts(text) == [none, none, 4]
-    expect text.contains("""
-      === Flash 3 of 3, ante 2 ===
-      Pot 10. Chips: You 90, Ada 94, Cal 94, Ivo 94, Rosa 118.
-      Your rivals doubt your bets of up to 4 chips.
-      Lightning! You count 17 seconds, and then comes a far-off grumble.
-      """)
-    moves = moves_in(3, text)
-    expect moves.contains("You bet 2. Ada calls 2. Cal calls 2. Ivo drops out. Rosa drops out.")
-    expect moves.ends_with("Cal bets 42. Ada drops out.")
-    expect standings(text) == "Cal 119, Rosa 118, Ivo 94, You 88, Ada 81"
-  })
-}
-
-test "two bluffs in one flash count as two, and a review doesn't mention doubt" with scenarios {
-  with_game(() => {
-    text = transcript("--seed 53 --flashes 2", two_bets + "bet 2, drop")
-    expect doubts(text) == [none, 4] and text.contains("--- Flash 2 in review ---")
-    expect moves_in(2, text).contains("You bet 2. Ada calls 2.")
-    expect standings(text) == "Cal 110, Rosa 110, Ivo 96, Ada 94, You 90"
-  })
-}
-
-// It's the raise that has to be within the limit, and not Ada's price.
-test "your raise is doubted, but not the bet before it or the raise after it" with scenarios {
-  with_game(() => {
-    text = transcript("--seed 2175 --flashes 2", "bet 2, bet 5, drop / raise 9, drop")
-    expect doubts(text) == [none, 10]
-    expect moves_in(2, text)
-      == "Cal bets 9. Ivo drops out. Rosa drops out. You raise by 9. Ada calls 18. "
-        + "Cal raises by 65. You drop out. Ada drops out."
-  })
-}
-
-test "once a rival has raised over your bet, the others need their usual return" with scenarios {
-  with_game(() => {
-    text = transcript("--seed 1642 --flashes 2", two_bets + "bet 2, drop")
-    expect doubts(text) == [none, 4]
-    expect moves_in(2, text)
-      == "Cal checks. Ivo checks. Rosa checks. You bet 2. Ada drops out. Cal raises by 12. "
-        + "Ivo drops out. Rosa drops out. You drop out."
-    expect standings(text) == "Rosa 110, Cal 108, Ada 96, Ivo 96, You 90"
-  })
-}
-
-test "one bluff brings no doubt" with scenarios {
-  with_game(() => {
-    text = transcript("--seed 470 --flashes 3", one_bet_a_flash)
-    expect doubts(text) == [none, none, none] and text.count("You were bluffing.") == 1
-    expect moves_in(3, text)
-      == "Ivo checks. Rosa checks. You bet 2. Ada drops out. Cal drops out. Ivo drops out. "
-        + "Rosa calls 2. Rosa bets 8. You drop out."
-    expect standings(text) == "Rosa 130, Ada 94, Cal 94, Ivo 94, You 88"
-  })
-}
-
-test "honest bets wear doubt off, once the bluffs are just a third" with scenarios {
-  with_game(() => {
-    typed = "drop / " + "bet 2, bet 2, bet 2 / ".repeat(2) + "bet 2, drop"
-    text = transcript("--seed 266 --flashes 4", typed)
-    expect doubts(text) == [none, none, 4, none]
-    moves = moves_in(3, text)
-    expect moves.cut_text("You bet 2. ").1?.starts_with("Ada calls 2.") == true
-    expect moves.count("Ada calls") == 1 and moves.count("Rosa calls 2.") == 3
-    expect moves_in(4, text).contains("You bet 2. Ada drops out.")
-    expect text.contains("\nYou      7       2      1        1\n")
-    expect standings(text) == "Rosa 114, Cal 112, You 102, Ivo 92, Ada 80"
-  })
-}
-
-test "two bluffs of 2 chips don't get a raise of 84 called" with scenarios {
-  with_game(() => {
-    text = transcript("--seed 999 --flashes 3", "bet 2, bet 2, call / drop / all in")
-    expect doubts(text) == [none, 4, 4]
-    expect standings(text) == "Cal 118, You 106, Ada 94, Ivo 94, Rosa 88"
-    replies = moves_in(3, text).cut_text("You raise by 84, all in! ").1 else panic("no raise")
-    expect replies.contains("Rosa drops out.")
-  })
-}
-
-test "a bet that's just at the limit is doubted, and one of a chip more isn't" with scenarios {
-  with_game(() => {
-    at_limit = transcript("--seed 1791 --flashes 2", two_bets + "bet 4, drop")
-    expect doubts(at_limit) == [none, 4]
-    expect moves_in(2, at_limit).contains("You bet 4. Ada calls 4.")
-    expect standings(at_limit) == "Ada 131, Cal 110, Ivo 96, You 88, Rosa 75"
-
-    over = transcript("--seed 1791 --flashes 2", two_bets + "bet 5, drop")
-    expect moves_in(2, over).contains("You bet 5. Ada drops out.")
-    expect moves_in(2, over).contains("Rosa calls 5.")
-    expect standings(over) == "Rosa 111, Cal 110, Ada 96, Ivo 96, You 87"
-  })
-}
-
-test "a raise that's over the limit needs the usual return" with scenarios {
-  with_game(() => {
-    text = transcript("--seed 2175 --flashes 2", two_bets + "raise 9, drop")
-    expect doubts(text) == [none, 4]
-    expect moves_in(2, text)
-      == "Cal bets 9. Ivo drops out. Rosa drops out. You raise by 9. Ada drops out. "
-        + "Cal raises by 47. You drop out."
-    expect standings(text) == "Cal 124, Rosa 110, Ada 96, Ivo 96, You 74"
-  })
-}
-
-test "the help explains doubt and its limit" with scenarios {
-  with_game(() => {
-    text = transcript("--seed 7", "help")
-    expect text.count("they doubt you") == 2 and text.count("twice your largest bluff") == 2
-  })
-}
-
-// The lines that begin with these words, in a flash's review.
-fn reviewed(words: Str, number: Int, text: Str) -> List<Text> {
-  rest = text.cut_text("--- Flash {number} in review ---\n").1 else panic("no review")
-  lines = rest.cut_text("\n\n").0.lines().map(line => copy line.trim())
-  lines.filter(line => line.starts_with(words))
-}
-
-// The table is the block of lines before the farewell.
-fn closing_tells(text: Str) -> Text { rows_of(text.split_text("\n\n").list().last_items(2)[0]) }
-
-test "a bet that's sure to win its side pot isn't a bluff" with scenarios {
-  typed = "drop / drop / bet 2, call, bet 2 / bet 2, bet 2, bet 2 / bet 2, bet 2, bet 2 / drop / "
-    + "bet 4, bet 4, bet 4 / bet 4, bet 4, bet 4"
-  with_game(() => {
-    text = transcript("--seed 127 --flashes 8", typed)
-    expect doubts(text)[7] == 8
-    [first, second, third] = reviewed("You bet", 8, text) else panic("not three bets")
-    expect first.ends_with("a bluff)") and second.ends_with("a bluff)")
-    expect third == "You bet 4. (11 s, 0%)"
-    expect closing_tells(text).starts_with("You 14 6 4 3, ")
-  })
-}
-
-test "a rival who's sure to win the side pot isn't named for a bluff" with scenarios {
-  with_game(() => {
-    text = transcript("--seed 11282 --flashes 2", "call, call, call / call")
-    expect reviewed("Ada bets 21", 2, text) == ["Ada bets 21. (15 s, 0%)"]
-    second = text.cut_text("=== Flash 2").1 else panic("no second flash")
-    expect second.contains("Cal was bluffing.") and not second.contains("Ada was bluffing.")
-    expect closing_tells(text).contains(", Ada 1 0 2 1, ")
-  })
-}
-
-test "a raise that nobody can match isn't a bluff, and brings no doubt" with scenarios {
-  typed = "call, call, bet 19 / raise 14, raise 60, review / drop"
-  with_game(() => {
-    text = transcript("--seed 11316 --flashes 3", typed)
-    expect reviewed("You raise", 2, text)
-      == ["You raise by 14. (12 s, <1%, a bluff)", "You raise by 60. (12 s, 0%)"]
-    expect doubts(text) == [none, none, none]
-    expect closing_tells(text).starts_with("You 3 1 5 0, ")
-  })
-}
-
-test "a raise that can be partly matched is a bluff, and counts at its full size" with scenarios {
-  typed = "call, call, call / raise 10, raise 41"
-  with_game(() => {
-    text = transcript("--seed 626 --flashes 2", typed)
-    expect reviewed("You raise by 41", 2, text) == ["You raise by 41. (11 s, 10%, a bluff)"]
-    expect doubts(transcript("--seed 626 --flashes 3", "{typed} /")) == [none, none, 82]
-  })
-}
-
-test "Rosa doesn't call 6 for a side pot of 6" with scenarios {
-  typed = "drop / drop / drop / bet 2, bet 2, drop / bet 2, bet 2, bet 2, drop / drop / "
-    + "bet 4, bet 4, bet 4 / drop / bet 4, bet 4, drop / bet 4, drop / bet 6, drop / call / "
-    + "bet 6, call, bet 6, bet 6 / drop / bet 6"
-  with_game(() => {
-    text = transcript("--seed 12062", typed)
-    expect doubts(text) == [none, none, none, none, 4, 4, 4, 8, 8, 8, 8, 12, 12, 12, 12]
-    expect moves_in(15, text)
-      .ends_with("You bet 6. Ada calls 3, all in! Cal drops out. Ivo drops out. Rosa drops out.")
-    expect standings(text) == "Cal 201, You 142, Ivo 74, Rosa 47, Ada 36"
   })
 }
 

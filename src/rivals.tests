@@ -1,9 +1,11 @@
+import server/scenarios
 import ./betting { Betting }
 import ./fixtures { bet_to_the_end, view_after }
 import ./flash { Flash }
 import ./hints { Hint }
 import ./outcomes { drawn_turns, endings, played, settled }
 import ./pot { Chips }
+import ./transcripts { doubts, moves_in, standings, transcript, with_game }
 import ./valley { Count, Point, Seat, seats }
 
 fn Rival.decisions(self, view: View, doubt: Doubt? = none) -> List<Action> {
@@ -69,6 +71,19 @@ test "half of an odd chip is no gain" {
   expect is_sure(view, :call, [:call], chips => chips <= 0)
   expect not is_sure(view, :call, [:call], chips => chips == 0)
   expect not Rival.rosa.decisions(view, Doubt { seat: 2, limit: 10 }).has(:call)
+}
+
+test "Rosa doesn't call 6 for a side pot of 6" with scenarios {
+  typed = "drop / drop / drop / bet 2, bet 2, drop / bet 2, bet 2, bet 2, drop / drop / "
+    + "bet 4, bet 4, bet 4 / drop / bet 4, bet 4, drop / bet 4, drop / bet 6, drop / call / "
+    + "bet 6, call, bet 6, bet 6 / drop / bet 6"
+  with_game(() => {
+    text = transcript("--seed 12062", typed)
+    expect doubts(text) == [none, none, none, none, 4, 4, 4, 8, 8, 8, 8, 12, 12, 12, 12]
+    expect moves_in(15, text)
+      .ends_with("You bet 6. Ada calls 3, all in! Cal drops out. Ivo drops out. Rosa drops out.")
+    expect standings(text) == "Cal 201, You 142, Ivo 74, Rosa 47, Ada 36"
+  })
 }
 
 fn callers_for_50(least: F64, expected: F64, most: F64, is_doubtful: Bool = false) -> List<Rival> {
@@ -163,9 +178,9 @@ test "a call that could break even is made if that's its worst, and not if that'
       if profits.min() != 0 and profits.max() != 0 { continue }
 
       (seat, size) = view.betting.latest_raise() else panic("nobody has bet")
-      doubts: List<Doubt?> = [none, Doubt { seat, limit: size }]
+      either: List<Doubt?> = [none, Doubt { seat, limit: size }]
       actions =
-        doubts.flat_map(doubt => Rival.all.map(rival => rival.decide(view, doubt, edit whims)))
+        either.flat_map(doubt => Rival.all.map(rival => rival.decide(view, doubt, edit whims)))
       if profits.min() == 0 {
         expect not actions.has(:drop)
         even_at_worst += 1

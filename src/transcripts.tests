@@ -29,6 +29,9 @@ pub fn transcript(arguments: Str, typed: Str, ends_line: Bool = true) -> Text {
 pub const next_flash_question = "Press Enter for the next flash, or type quit.\n"
 pub const nothing_dealt = "Nothing was dealt. Press Enter alone to go on, or type quit.\n"
 
+// With seed 56, these lines bring a side pot in flash 2, which Cal bluffs for.
+pub const side_pot_game = "call, call, call / call, odds, call, review, quit"
+
 // Cuts a transcript after each question. Piece n is the reply to the nth typed line.
 pub fn replies(text: Str) -> List<Text> {
   var pieces: List<Text> = [""]
@@ -71,3 +74,30 @@ pub fn standings(text: Str) -> Text {
 }
 
 pub fn final_chips(text: Str) -> Int { standing_rows(text).sum(((_, chips)) => chips) }
+
+// What was printed of each flash before its showdown.
+fn flashes_of(text: Str) -> List<Text> {
+  text.split_text("\n=== Flash ").list()[1..].map(rest => copy rest.cut_text("--- Showdown ---").0)
+}
+
+fn limit_in(line: Str) -> Int? {
+  line.strip_prefix("Your rivals doubt your bets of up to ")?.strip_suffix(" chips.")?.to_int()
+}
+
+// The limit in each flash's doubt line, which mustn't be anywhere else.
+pub fn doubts(text: Str) -> List<Int?> {
+  found = flashes_of(text).map(flash => limit_in(flash.lines()[2]))
+  expect text.count("Your rivals doubt") == found.count(limit => limit is not none)
+  found
+}
+
+// A flash's moves, as in "Cal bets 9. Ivo drops out."
+pub fn moves_in(number: Int, text: Str) -> Text {
+  flash = flashes_of(text)[number - 1]
+  flash.lines().filter(line => line.starts_with("  ")).map(line => line.trim()).join(" ")
+}
+
+// The rows of a table of tells, as in "You 0 0 3 0, Ada 2 0 1 1".
+pub fn rows_of(tells: Str) -> Text {
+  tells.lines()[1..].map(row => row.words().list().join(" ")).join(", ")
+}
