@@ -1,7 +1,9 @@
 import random { Rng }
+import server/scenarios
 import ./betting { Action }
 import ./fixtures { bet_to_the_end, finished_flash }
 import ./flash { Flash }
+import ./transcripts { transcript, with_game }
 
 test "each kind of move has its words" {
   var betting = Betting([100, 100, 100, 9, 100], ante: 2, opener: 0)
@@ -59,6 +61,43 @@ test "two lookouts at the same distance get their stakes back" {
     expect (end.chips == [2, 0, 0, 0, 2]) == is_tie
     if is_tie { return }
   }
+}
+
+// The results in the last showdown's table, as in "Ada +148, You -46", and then the lines below it.
+fn last_payout(text: Str) -> Text {
+  lines = text.lines()
+  heading = lines.find_last_where(line => line.ends_with("result  chips")) else panic("no table")
+  blocks = lines[heading + 1..].split_where(line => line.is_empty()).list()
+  results = blocks[0].map(row => {
+    cells = row.words().list()
+    "{cells[0]} {cells[6]}"
+  })
+
+  "{results.join(", ")}\n{blocks[1].join("\n")}"
+}
+
+test "a lookout who wins a side pot has a line, even if they lost more than that" with scenarios {
+  with_game(() => {
+    expect last_payout(transcript("--seed 56", "call, call, call / call, call, quit")) == """
+      Ada +148, You -46, Rosa -2, Cal -98, Ivo -2
+      Ada wins 148: 72 from you, 72 from Cal, 2 from Ivo, 2 from Rosa.
+      You win 26: 26 from Cal.
+      Cal was bluffing.
+      """
+  })
+}
+
+test "three winners have three lines, nearest first" with scenarios {
+  with_game(() => {
+    text = transcript("--seed 10193", "all in / ".repeat(8) + "all in, quit")
+    expect text.count("--- Showdown ---") == 9
+    expect last_payout(text) == """
+      Ivo +216, Ada -60, Cal -20, You -136
+      Ivo wins 216: 72 from you, 72 from Ada, 72 from Cal.
+      Ada wins 12: 6 from you, 6 from Cal.
+      Cal wins 58: 58 from you.
+      """
+  })
 }
 
 // A winnings line, as a player would read it.

@@ -1,5 +1,7 @@
+import server/scenarios
 import ./betting { Action, Betting }
 import ./fixtures { view_after }
+import ./transcripts { answers, side_pot_game, with_game }
 
 test "a strike overhead is a sure win and one across the valley a sure loss, whatever is bet" {
   action = each(Action.call, :raise(98))
@@ -68,4 +70,39 @@ test "the longest war of raises still leaves a chance that makes sense" {
 
   expect betting.moves.size == 124
   expect 0.0 < weigh(View { seat: 0, count: 9, hints: [], betting }).chance < 1.0
+}
+
+// What `odds` tells the player
+
+test "odds weighs the bets, and prices a call if there is one" with scenarios {
+  with_game(() => {
+    shown = answers("odds", "--seed 7 --flashes 3", "odds, call, ODDS, quit")
+    expect shown[0] == """
+            by map  by bets
+      You      11%       1%
+      Ada      25%       3%
+      Cal      17%      10%
+      Ivo      21%      68%
+      Rosa     27%      17%
+      Calling 6 brings back 0.4 on average.
+      """
+    expect shown[1] == """
+            by map  by bets
+      You      <1%      <1%
+      Ivo      91%      77%
+      Rosa      8%      23%
+      """
+  })
+}
+
+test "odds counts a side pot that the likely winner can't reach" with scenarios {
+  with_game(() => {
+    expect answers("odds", "--seed 56", side_pot_game)[0] == """
+           by map  by bets
+      You     57%      11%
+      Ada     43%      89%
+      Cal      0%       0%
+      Calling 87 brings back 70.8 on average.
+      """
+  })
 }

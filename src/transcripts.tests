@@ -101,3 +101,10 @@ pub fn moves_in(number: Int, text: Str) -> Text {
 pub fn rows_of(tells: Str) -> Text {
   tells.lines()[1..].map(row => row.words().list().join(" ")).join(", ")
 }
+
+// The options that the last line gives.
+pub fn replay_options(text: Str) -> Text {
+  options =
+    text.lines().last()?.strip_prefix("To play this storm again, use ") else panic("no line")
+  options.trim_suffix(".")
+}
