@@ -8,21 +8,57 @@ import ./pot { Chips }
 import ./transcripts { replies, typing }
 import ./valley { Count, Point }
 
-with Stdin = FakeStdin.new(""), Stdout, Console = FakeStdout.new()
+// A Session for the tests of any file. Playing it takes typed lines, and returns what was printed.
+pub type Storm { session: Session }
 
-// Forgets what has been printed, and types these lines.
-fn type_in(lines: Str) {
-  Stdin.input = typing(lines).into_bytes()
-  Stdout.out.clear()
+pub data Played { flash: Flash, printed: Text }
+
+pub fn Storm.new(length: FlashNumber, seed: u64) -> Storm {
+  Storm { session: Session(length, seed) }
 }
 
-// Plays one flash, in which the player looks at the map and calls at each turn. The rivals always
-// start with the same whims, so these flashes differ only in their strikes and hints.
-fn played_flash(weather: Int) -> Flash {
-  type_in("map, call, ".repeat(20))
-  var session = Session { ..Session(1, seed: 0), game: Game(1, random.new(1 + weather)) }
-  session.play_flash()
-  session.game.flash
+pub fn Storm.play(edit self, typed: Str) -> Text {
+  with Stdin = FakeStdin.new(typing(typed)), Stdout, Console = FakeStdout.new() {
+    @session.play_storm()
+    Stdout.out.utf8_lossy()
+  }
+}
+
+pub fn Storm.play_flash(edit self, typed: Str) -> Played {
+  with Stdin = FakeStdin.new(typing(typed)), Stdout, Console = FakeStdout.new() {
+    @session.play_flash()
+    Played { flash: @session.game.flash, printed: Stdout.out.utf8_lossy() }
+  }
+}
+
+// Plays one more flash, in a copy of the storm that has other weather. The rivals keep their whims
+// and what they've seen, so these flashes differ only in their strikes and hints.
+pub fn Storm.play_flash_in(self, weather: Int, typed: Str) -> Played {
+  game = Game(1, random.new(1 + weather))
+  var storm = Storm { session: Session { ..@session, game, has_quit: false } }
+  storm.play_flash(typed)
+}
+
+pub fn Storm.next_flash(edit self) { @session.game.next_flash() }
+
+pub fn Storm.game(self) -> Game { @session.game }
+
+pub fn Storm.whims(self) -> [Rng; seats] { @session.whims }
+
+// The answer to a line such as "review 2" or "tells".
+pub fn Storm.answer(self, line: Str) -> Text {
+  review.answer(commands.parse_look_back(line) else panic("not a request"), @session.finished)
+}
+
+// A flash in which the player looks at the map and calls at each turn.
+pub fn called_flash(weather: Int) -> Played {
+  Storm(1, seed: 0).play_flash_in(weather, "map, call, ".repeat(20))
+}
+
+pub fn Played.lines_before_the_showdown(self) -> List<Text> {
+  (text, rest) = @printed.cut_text("--- Showdown ---")
+  expect rest is not none
+  text.lines().map(line => copy line)
 }
 
 // All that a lookout may know at some moment of a flash.
@@ -41,7 +77,7 @@ test "in flashes that a rival can't tell apart, they make the same move" {
   set_time_limit(120s)
   var earlier = Map<Knowledge, Action>(), comparisons = [0; seats]
   for weather in 0..600 {
-    flash = played_flash(weather)
+    flash = called_flash(weather).flash
     for at, move in flash.betting.moves {
       if earlier.put(knowledge(flash, move.seat, move.round, at), move.action) is some(action) {
         expect move.action == action
@@ -53,22 +89,17 @@ test "in flashes that a rival can't tell apart, they make the same move" {
   expect comparisons.all(times => times > 400)
 }
 
-fn lines_before_the_showdown() -> List<Text> {
-  (text, rest) = Stdout.out.utf8_lossy().cut_text("--- Showdown ---")
-  expect rest is not none
-  text.lines().map(line => copy line)
-}
-
 test "in flashes that the player can't tell apart, the same lines are printed" {
   set_time_limit(120s)
   var earlier = Map<(Knowledge, Int), Text>(), late_comparisons = 0
   for weather in 0..600 {
-    flash = played_flash(weather)
+    played = called_flash(weather)
     var hints_out = 0, moves_made = 0
-    for at, line in lines_before_the_showdown() {
+    for at, line in played.lines_before_the_showdown() {
       if line.starts_with("Hint ") { hints_out += 1 }
       if line.starts_with("  ") { moves_made += 1 }
-      if earlier.put((knowledge(flash, you, hints_out, moves_made), at), line) is some(other) {
+      known = knowledge(played.flash, you, hints_out, moves_made)
+      if earlier.put((known, at), line) is some(other) {
         expect line == other
         if hints_out == 2 { late_comparisons += 1 }
       }
@@ -81,10 +112,11 @@ test "in flashes that the player can't tell apart, the same lines are printed" {
 test "the player is told their own count and the real hints, and shown their own ring" (
   weather: u32,
 ) {
-  flash = played_flash(weather)
+  played = called_flash(weather)
+  flash = played.flash
   strike = flash.showdown().strike
   seconds = valley.count(you, strike).with_noun("second", "seconds")
-  lines = lines_before_the_showdown()
+  lines = played.lines_before_the_showdown()
   expect lines.count(line => line.starts_with("Lightning! You count {seconds},")) == 1
   known = flash.public_hints()
   expect lines.filter(line => line.starts_with("Hint "))
@@ -105,9 +137,9 @@ test "the player is told their own count and the real hints, and shown their own
 }
 
 test "a flash ends with its whole showdown, printed once, and then its bluffers" (weather: u32) {
-  flash = played_flash(weather)
+  Played { flash, printed } = called_flash(weather)
   bluffers = Review(1, flash).bluffers().map(seat => "{narration.bluffing(seat)}\n").join("")
-  expect Stdout.out.utf8_lossy().cut_text("--- Showdown ---\n").1
+  expect printed.cut_text("--- Showdown ---\n").1
     == "{narration.showdown(flash.showdown())}\n{bluffers}"
 }
 
@@ -134,21 +166,14 @@ test "each bit of the seed changes the storm" (seed: u64) {
   expect Set.of(seeds.map(other => strikes(Session(6, other).game))).size == seeds.size
 }
 
-// Plays a whole storm with these typed lines, and returns the session as it ended.
-fn played_storm(length: FlashNumber, seed: u64, typed: Str) -> Session {
-  type_in(typed)
-  var session = Session(length, seed)
-  session.play_storm()
-  session
-}
-
 test "quitting ends the storm, in a flash or after it, whatever is typed next" {
-  typed = each("", "drop, ") + each("quit", "q")
-  expect played_storm(5, seed: 7, typed + " / drop".repeat(20)).game.number == 1
+  var storm = Storm(5, seed: 7)
+  _ = storm.play(each("", "drop, ") + each("quit", "q") + " / drop".repeat(20))
+  expect storm.game().number == 1
 }
 
-fn has_ended_with(reason: Str, chips: [Chips; seats]) -> Bool {
-  Stdout.out.ends_with("\n{reason}\n{narration.standings(chips)}\n")
+fn last_lines(reason: Str, chips: [Chips; seats]) -> Text {
+  "\n{reason}\n{narration.standings(chips)}\n"
 }
 
 const broke = "You're out of chips, and it's a long, wet walk home."
@@ -156,10 +181,13 @@ const broke = "You're out of chips, and it's a long, wet walk home."
 test "the storm ends after its last flash, or when the player is broke, with the real standings" {
   var early_ends = 0
   for seed in 0..20 {
-    game = played_storm(6, u64(seed), "all in / ".repeat(100)).game
+    var storm = Storm(6, u64(seed))
+    printed = storm.play("all in / ".repeat(100))
+    game = storm.game()
     chips = game.flash.showdown().chips
     expect game.number == 6 or chips[you] == 0
-    expect has_ended_with(if chips[you] == 0 { broke } else { "The storm has passed." }, chips)
+    reason = if chips[you] == 0 { broke } else { "The storm has passed." }
+    expect printed.ends_with(last_lines(reason, chips))
     if game.number < 6 { early_ends += 1 }
   }
 
@@ -168,18 +196,18 @@ test "the storm ends after its last flash, or when the player is broke, with the
 
 // The rivals are too careful to lose everything at once, so their bets are made for them.
 test "the storm ends when the player has every chip" {
-  var session = Session(6, seed: 0)  // The first strike is nearest to the player.
-  for action in [Action.raise(98), :call, :call, :call, :call] { session.game.act(action) }
-  type_in(" / ".repeat(5))
-  session.play_storm()
-  expect session.game.number == 1
-  expect has_ended_with("Every chip in the valley is yours!", [500, 0, 0, 0, 0])
-  expect Stdout.out.contains("\n\n--- Flash 1 in review ---\n")
+  var storm = Storm(6, seed: 0)  // The first strike is nearest to the player.
+  for action in [Action.raise(98), :call, :call, :call, :call] { storm.session.game.act(action) }
+  printed = storm.play(" / ".repeat(5))
+  expect storm.game().number == 1
+  expect printed.ends_with(last_lines("Every chip in the valley is yours!", [500, 0, 0, 0, 0]))
+  expect printed.contains("\n\n--- Flash 1 in review ---\n")
 }
 
 test "each prompt gives the pot and the price of the player's own turn" (weather: u32) {
-  turns = played_flash(weather).betting.moves.filter(move => move.seat == you)
-  prompts = lines_before_the_showdown().filter(line => line.contains("Your move:"))
+  played = called_flash(weather)
+  turns = played.flash.betting.moves.filter(move => move.seat == you)
+  prompts = played.lines_before_the_showdown().filter(line => line.contains("Your move:"))
 
   // Each turn has one prompt for `map`, and one for `call`.
   expect prompts.size == 2 * turns.size
@@ -203,10 +231,10 @@ test "with or without asking, the same moves play the same game, word for word" 
   set_time_limit(120s)
   request = each("odds", "review", "review 1", "review x", "tells")
   lines = drawn_lines(seed)
-  _ = played_storm(2, seed, lines.map(line => "{line}, ").join("") + "quit")
-  plain = replies(Stdout.out.utf8_lossy())
-  _ = played_storm(2, seed, lines.map(line => "{request}, {line}, ").join("") + "{request}, quit")
-  asked = replies(Stdout.out.utf8_lossy())
+  var quiet = Storm(2, seed), curious = Storm(2, seed)
+  plain = replies(quiet.play(lines.map(line => "{line}, ").join("") + "quit"))
+  asked =
+    replies(curious.play(lines.map(line => "{request}, {line}, ").join("") + "{request}, quit"))
   expect asked.size == 2 * plain.size - 1
   for at, reply in plain { expect asked[2 * at] == reply }
 }
@@ -214,14 +242,13 @@ test "with or without asking, the same moves play the same game, word for word" 
 test "in flashes that the player can't tell apart, asking gets the same answers" {
   set_time_limit(120s)
   var earlier = Map<Knowledge, Text>(), late_comparisons = 0
-  start = played_storm(2, seed: 7, "drop, quit")
+  var start = Storm(2, seed: 7)
+  _ = start.play("drop, quit")
   for weather in 0..600 {
     // The first flash is always the same one, and the second has other weather each time.
-    var session = Session { ..start, game: Game(1, random.new(1 + weather)), has_quit: false }
-    type_in("odds, review, review 2, tells, call, ".repeat(20))
-    session.play_flash()
-    flash = session.game.flash
-    pieces = replies(Stdout.out.utf8_lossy())
+    Played { flash, printed } =
+      start.play_flash_in(weather, "odds, review, review 2, tells, call, ".repeat(20))
+    pieces = replies(printed)
     var turns = 0
     for at, move in flash.betting.moves {
       if move.seat != you { continue }
@@ -339,13 +366,13 @@ test "the reviews, the bluffers and the tells agree with what was printed in pla
   var flashes = 0, bluffs = 0
   for seed in 0..200 {
     typed = drawn_lines(u64(seed)).map(line => "odds, {line}, ").join("") + "odds, quit"
-    session = played_storm(6, u64(seed), typed)
-    text = Stdout.out.utf8_lossy()
-    var tells = [[0; 4]; seats], replayed = Session(6, u64(seed)).game
+    var storm = Storm(6, u64(seed))
+    var tells = [[0; 4]; seats], replayed = storm.game()
+    text = storm.play(typed)
     for at, printed in text.split_text("\n=== Flash ").list()[1..] {
       (play, some(rest)) = printed.cut_text("--- Showdown ---\n") else panic("no showdown")
       [results, winnings, ..] = rest.split_text("\n\n").list() else panic("no winnings")
-      report = review.answer(:numbered(at + 1), session.finished)
+      report = storm.answer("review {at + 1}")
       expect report.lines()[0] == "--- Flash {at + 1} in review ---"
       check_against_play(report.lines()[1..], play)
       if at > 0 { replayed.next_flash() }
@@ -354,7 +381,7 @@ test "the reviews, the bluffers and the tells agree with what was printed in pla
       flashes += 1
     }
 
-    for seat, row in review.answer(:tells, session.finished).lines()[1..] {
+    for seat, row in storm.answer("tells").lines()[1..] {
       expect row.words().list()[1..].map(cell => cell.to_int() else panic("no number"))
         == tells[seat]
     }
@@ -388,7 +415,7 @@ test "doubt follows the bluffs in the reviews so far, and the rivals move as a m
   sizes: List<Int> = each([6], [2, 3, 4, 5, 6, 7, 8, 9, 12, 13])
   var starts = 0, ends = 0, returns = 0
   for seed in 0..60 {
-    var session = Session(15, u64(seed)), rng = random.new(seed)
+    var storm = Storm(15, u64(seed)), rng = random.new(seed)
     var bets = 0, bluffs = 0, largest_bluff = 0, history: List<Bool> = [false]
     loop {
       is_doubted = bluffs >= 2 and F64(bluffs) / F64(bets) > 1.0 / 3.0
@@ -396,21 +423,21 @@ test "doubt follows the bluffs in the reviews so far, and the rivals move as a m
       limit = if is_doubted { 2 * largest_bluff } else { 0 }
 
       // While they're doubted, the player mostly bets on a low count, so that it can wear off.
-      is_betting = not is_doubted or session.your_view().count <= 5 or session.game.number % 5 == 0
+      game = storm.game()
+      is_betting = not is_doubted or game.flash.view(you).count <= 5 or game.number % 5 == 0
       three_bets = List.filled_by(3, _ => "bet {sizes[rng.below(sizes.size)]}, ").join("")
       typed = if is_betting { "{three_bets}drop, " } else { "check, drop, " }
-      type_in(typed.repeat(30))
-      var whims = copy session.whims
-      session.play_flash()
-      expect Stdout.out.utf8_lossy().count("doubt") == if is_doubted { 1 } else { 0 }
-      expect Stdout.out.contains("\nYour rivals doubt your bets of up to {limit} chips.\n")
+      var whims = storm.whims()
+      Played { flash, printed } = storm.play_flash(typed.repeat(30))
+      expect printed.count("doubt") == if is_doubted { 1 } else { 0 }
+      expect printed.contains("\nYour rivals doubt your bets of up to {limit} chips.\n")
         == is_doubted
-      for turn in session.game.flash.turns() {
+      for turn in flash.turns() {
         if turn.move.seat == you { continue }
         expect turn.move.action == modeled_move(turn.view, limit, edit whims[turn.move.seat])
       }
 
-      report = review.answer(:latest, session.finished)
+      report = storm.answer("review")
       own = report.lines().filter(line => line.starts_with("  You "))
       bets += own.count(line => line.contains(" bet ") or line.contains(" raise "))
       for line in own {
@@ -419,8 +446,8 @@ test "doubt follows the bluffs in the reviews so far, and the rivals move as a m
         largest_bluff = max(largest_bluff, printed_size(line))
       }
 
-      if session.game.ending(you) is not none { break }
-      session.game.next_flash()
+      if storm.game().ending(you) is not none { break }
+      storm.next_flash()
     }
 
     history.dedup()
@@ -436,14 +463,12 @@ test "doubt follows the bluffs in the reviews so far, and the rivals move as a m
 // away.
 test "a rival's answer to a bet doesn't depend on whether it's a bluff" {
   set_time_limit(120s)
-  start = played_storm(2, seed: 574, "bet 2, drop, quit")
-  expect review.answer(:tells, start.finished).lines()[1].words().list()[..3] == ["You", "1", "1"]
+  var start = Storm(2, seed: 574)
+  _ = start.play("bet 2, drop, quit")
+  expect start.answer("tells").lines()[1].words().list()[..3] == ["You", "1", "1"]
   var earlier = Map<Knowledge, (Action, Bool)>(), comparisons = 0
   for weather in 0..600 {
-    var session = Session { ..start, game: Game(1, random.new(1 + weather)), has_quit: false }
-    type_in("bet 2, drop, ".repeat(2))
-    session.play_flash()
-    flash = session.game.flash
+    flash = start.play_flash_in(weather, "bet 2, drop, ".repeat(2)).flash
     has_bluffed = Review(1, flash).bluffers().has(you)
     for at, move in flash.betting.moves {
       if move.seat == you { continue }
