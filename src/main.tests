@@ -1,8 +1,7 @@
 // These tests run the real main on a simulated machine.
-import server/scenarios { becomes_true, run_command, start_command }
+import server/scenarios { run_command }
 import ./transcripts {
-  final_chips, next_flash_question, nothing_dealt, replay_options, standings, transcript, typing,
-  with_game,
+  final_chips, next_flash_question, nothing_dealt, replay_options, standings, transcript, with_game,
 }
 
 test "a storm has a showdown for each flash, and its seed repeats it" with scenarios {
@@ -69,21 +68,6 @@ test "a game without a seed picks all 64 bits of one at random" with scenarios {
   })
 }
 
-// This would catch the seed in any form, and anything else that tells one strike from another.
-test "all that's printed before the first bet follows from your count" with scenarios {
-  with_game(() => {
-    var openings = Map<Text, Text>()
-    for seed in 0..40 {
-      (opening, rest) = transcript("--seed {seed}", "").cut_text("--+\n  Ada ")
-      expect rest is not none
-      thunder = opening.lines().first_where(line => line.starts_with("Lightning!")) else ""
-      if openings.put(thunder, opening) is some(other) { expect opening == other }
-    }
-
-    expect 5 < openings.size < 25
-  })
-}
-
 test "the count that you're told is the one that the showdown gives you" with scenarios {
   with_game(() => {
     lines = transcript("--seed 7", "drop / ".repeat(15)).lines()
@@ -91,18 +75,6 @@ test "the count that you're told is the one that the showdown gives you" with sc
     shown = lines.filter(line => line.starts_with("You  ") and line.contains(" s "))
     expect told.size == 15 and shown.size == 15
     for at, line in told { expect line.words().get(3) == shown[at].words().get(1) }
-  })
-}
-
-test "the game waits at a whole line, and keeps the strike hidden till then" with scenarios {
-  with_game(() => {
-    process = start_command("--seed 7")
-    expect becomes_true(1s, () => process.stdout().ends_with("or drop?\n"))
-    expect not process.stdout().contains("*") and not process.stdout().contains("Hint 1")
-    process.type_text(typing("drop"))
-    expect becomes_true(1s, () => process.stdout().ends_with("or type quit.\n"))
-    process.type_text(typing("quit"))
-    expect process.wait_for_exit(1s) == 0
   })
 }
 

@@ -1,4 +1,5 @@
 // Helpers that type into the real main, on a simulated machine, and read what it printed.
+import random
 import server/scenarios { run_command }
 import ./main
 
@@ -31,6 +32,14 @@ pub const nothing_dealt = "Nothing was dealt. Press Enter alone to go on, or typ
 
 // With seed 56, these lines bring a side pot in flash 2, which Cal bluffs for.
 pub const side_pot_game = "call, call, call / call, odds, call, review, quit"
+
+const move_lines: List<Text> = ["call", "call", "call", "drop", "bet 6", "raise 30", "all in", ""]
+
+// Enough lines for a short storm. Some will be refused, and a blank line follows each of them.
+pub fn drawn_lines(seed: u64) -> List<Text> {
+  var rng = random.new(seed)
+  List.filled_by(40, _ => copy move_lines[rng.below(move_lines.size)]).flat_map(line => [line, ""])
+}
 
 // Cuts a transcript after each question. Piece n is the reply to the nth typed line.
 pub fn replies(text: Str) -> List<Text> {
@@ -107,4 +116,10 @@ pub fn replay_options(text: Str) -> Text {
   options =
     text.lines().last()?.strip_prefix("To play this storm again, use ") else panic("no line")
   options.trim_suffix(".")
+}
+
+// The N of "You bet N" or "You raise by N".
+pub fn printed_size(line: Str) -> Int {
+  numbers = line.words().filter_map(word => word.trim_chars(ascii_set(".,")).to_int())
+  numbers[0]
 }
