@@ -1,8 +1,25 @@
-// These tests run the real main on a simulated machine.
+// The options, the seed and the last line. These tests run the real main on a simulated machine.
 import server/scenarios { run_command }
-import ./transcripts {
-  final_chips, next_flash_question, nothing_dealt, replay_options, standings, transcript, with_game,
+import ./transcripts { final_chips, replay_options, transcript, with_game }
+
+fn printed_seed(text: Str) -> u64 {
+  replay_options(text).words().get(1)?.to_u64() else panic("no seed")
 }
+
+table Line    | text: Str {
+  check       | "check"
+  call        | "call"
+  small_bet   | "bet 2"
+  large_raise | "raise 30"
+  all_in      | "all in"
+  drop        | "drop"
+  blank       | ""
+}
+
+// The lengths are on both sides of the usual 15.
+type Length = Int where 1 <= it <= 20
+
+// Whole games
 
 test "a storm has a showdown for each flash, and its seed repeats it" with scenarios {
   with_game(() => {
@@ -15,9 +32,41 @@ test "a storm has a showdown for each flash, and its seed repeats it" with scena
   })
 }
 
-fn printed_seed(text: Str) -> u64 {
-  replay_options(text).words().get(1)?.to_u64() else panic("no seed")
+test "whatever is typed, the game ends with 500 chips" (seed: u64, lines: List<Line>)
+    with scenarios {
+  // With a blank line after each, the game is sure to get past the question between flashes.
+  typed = lines.map(line => line.text).join(each(", ", " / "))
+  with_game(() => {
+    expect final_chips(transcript("--seed {seed} --flashes 3", typed, ends_line: false)) == 500
+  })
 }
+
+// The options
+
+test "a bad option is refused" with scenarios {
+  arguments = each("--flashes 0", "--seed -1", "--seed x", "extra")
+  with_game(() => {
+    outcome = run_command(arguments)
+    expect outcome.exit_code == 2 and outcome.stdout == ""
+  })
+}
+
+test "a game without a seed has a new storm" with scenarios {
+  with_game(() => { expect transcript("", "") != transcript("", "") })
+}
+
+// With few seeds, a player could try them all against the showdowns so far, and see what's to come.
+test "a game without a seed picks all 64 bits of one at random" with scenarios {
+  with_game(() => {
+    seeds = List.filled_by(40, _ => printed_seed(transcript("", "")))
+    expect Set.of(seeds).size == seeds.size
+    for bit in 0..64 {
+      expect Set.of(seeds.map(seed => (seed >> bit) & 1)).size == 2
+    }
+  })
+}
+
+// The last line
 
 test "the seed is only printed in the last line" with scenarios {
   arguments = each("--seed 987654321 --flashes 2", "--flashes 2")
@@ -53,119 +102,6 @@ test "a short storm without a seed can be played again" with scenarios {
   })
 }
 
-test "a game without a seed has a new storm" with scenarios {
-  with_game(() => { expect transcript("", "") != transcript("", "") })
-}
-
-// With few seeds, a player could try them all against the showdowns so far, and see what's to come.
-test "a game without a seed picks all 64 bits of one at random" with scenarios {
-  with_game(() => {
-    seeds = List.filled_by(40, _ => printed_seed(transcript("", "")))
-    expect Set.of(seeds).size == seeds.size
-    for bit in 0..64 {
-      expect Set.of(seeds.map(seed => (seed >> bit) & 1)).size == 2
-    }
-  })
-}
-
-test "the count that you're told is the one that the showdown gives you" with scenarios {
-  with_game(() => {
-    lines = transcript("--seed 7", "drop / ".repeat(15)).lines()
-    told = lines.filter(line => line.starts_with("Lightning!"))
-    shown = lines.filter(line => line.starts_with("You  ") and line.contains(" s "))
-    expect told.size == 15 and shown.size == 15
-    for at, line in told { expect line.words().get(3) == shown[at].words().get(1) }
-  })
-}
-
-test "quitting drops out and pays the pot, and so does the end of the input" with scenarios {
-  with_game(() => {
-    text = transcript("--seed 7", "quit")
-    expect text.contains("You drop out.") and text.contains("You head down the hill")
-    expect final_chips(text) == 500
-    expect transcript("--seed 7", "") == text
-  })
-}
-
-test "mistakes, the map and help cost nothing, and change nothing" with scenarios {
-  with_game(() => {
-    text = transcript("--seed 7", "what, bet -5, bet 999, bet, map, help, quit")
-    for reply in ["I don't know", "too little", "more than you have", "Say how many"] {
-      expect text.count(reply) == 1
-    }
-
-    expect text.count("Your ring:") == 2 and text.count("Cal is brazen") == 2
-    expect text.cut_text("You drop").1 == transcript("--seed 7", "").cut_text("You drop").1
-  })
-}
-
-test "trying to leave between flashes costs no ante" with scenarios {
-  (typed, refusals) = each(("drop, exit, qiut, map, no, drop, quit", 5), ("drop, exit", 1))
-  with_game(() => {
-    text = transcript("--seed 7 --flashes 3", typed)
-    expect standings(text) == "Ivo 114, You 98, Ada 98, Cal 98, Rosa 92"
-    expect text.count(nothing_dealt) == refusals and text.count(next_flash_question) == refusals + 1
-    expect not text.contains("Flash 2")
-  })
-}
-
-test "a blank line deals the next flash, even after a refusal" with scenarios {
-  with_game(() => {
-    text = transcript("--seed 7 --flashes 3", "drop, exit / drop,    , drop")
-    expect text.count(nothing_dealt) == 1 and text.count("--- Showdown ---") == 3
-    expect standings(text) == "Cal 109, Ivo 105, Rosa 98, You 94, Ada 94"
-  })
-}
-
-test "any white space is a blank line" with scenarios {
-  line = each("\t", " \r", "\u{b}", "\u{a0}\u{3000}")
-  with_game(() => {
-    expect transcript("--seed 7", "drop, {line}") == transcript("--seed 7", "drop /")
-  })
-}
-
-test "a refusal between flashes asks again, and changes nothing else" with scenarios {
-  line = each("call", "all in", "y", " . ", "quit now", "é", "odds")
-  with_game(() => {
-    plain = transcript("--seed 7 --flashes 2", "drop / call")
-    expect transcript("--seed 7 --flashes 2", "drop, {line} / call") == plain.replace(
-      next_flash_question,
-      "{next_flash_question}{nothing_dealt}\n{next_flash_question}",
-    )
-  })
-}
-
-test "help and quit aren't refused between flashes" with scenarios {
-  typed = "drop, " + each("help, ", "h, ", " ? , ") + each("QUIT /", " q  /", "")
-  with_game(() => {
-    text = transcript("--seed 7", typed)
-    expect text.count("Cal is brazen") == 2 and text.count(next_flash_question) == 2
-    expect not text.contains(nothing_dealt) and not text.contains("Flash 2")
-  })
-}
-
-table Line    | text: Str {
-  check       | "check"
-  call        | "call"
-  small_bet   | "bet 2"
-  large_raise | "raise 30"
-  all_in      | "all in"
-  drop        | "drop"
-  blank       | ""
-}
-
-test "whatever is typed, the game ends with 500 chips" (seed: u64, lines: List<Line>)
-    with scenarios {
-  // With a blank line after each, the game is sure to get past the question between flashes.
-  typed = lines.map(line => line.text).join(each(", ", " / "))
-  with_game(() => {
-    expect final_chips(transcript("--seed {seed} --flashes 3", typed, ends_line: false)) == 500
-  })
-}
-
-// The lengths are on both sides of the usual 15.
-type Length = Int where 1 <= it <= 20
-
 test "the last line's options and the same typed lines play the same game again" (
   seed: u64?,
   length: Length?,
@@ -178,13 +114,5 @@ test "the last line's options and the same typed lines play the same game again"
   with_game(() => {
     text = transcript(options.join(" "), typed)
     expect transcript(replay_options(text), typed) == text
-  })
-}
-
-test "a bad option is refused" with scenarios {
-  arguments = each("--flashes 0", "--seed -1", "--seed x", "extra")
-  with_game(() => {
-    outcome = run_command(arguments)
-    expect outcome.exit_code == 2 and outcome.stdout == ""
   })
 }

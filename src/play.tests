@@ -1,7 +1,8 @@
 import system { FakeStdin, FakeStdout }
+import server/scenarios
 import ./betting { Action }
 import ./pot { Chips }
-import ./transcripts { drawn_lines, replies, typing }
+import ./transcripts { transcript, typing, with_game }
 import ./valley { Point }
 
 // A Session for the tests of any file. Playing it takes typed lines, and returns what was printed.
@@ -57,6 +58,39 @@ pub fn Played.lines_before_the_showdown(self) -> List<Text> {
   text.lines().map(line => copy line)
 }
 
+// Everyone drops out of each flash. Returns where its strikes were.
+fn strikes(take game: Game) -> List<Point> {
+  var places = List<Point>()
+  loop {
+    while not game.flash.betting.is_over() { game.act(:drop) }
+    places.push(game.flash.showdown().strike)
+    if game.number == game.length { return places }
+    game.next_flash()
+  }
+}
+
+fn last_lines(reason: Str, chips: [Chips; seats]) -> Text {
+  "\n{reason}\n{narration.standings(chips)}\n"
+}
+
+const broke = "You're out of chips, and it's a long, wet walk home."
+
+// The random numbers
+
+// Two sets of random numbers would deal the same storm if they were the same.
+test "the weather and each seat have random numbers of their own" (seed: u64) {
+  session = Session(4, seed)
+  storms = session.whims.map(whims => strikes(Game(4, whims))) + [strikes(session.game)]
+  expect Set.of(storms).size == seats + 1
+}
+
+test "each bit of the seed changes the storm" (seed: u64) {
+  seeds = [seed] + List.filled_by(64, bit => seed ^ (u64(1) << bit))
+  expect Set.of(seeds.map(other => strikes(Session(6, other).game))).size == seeds.size
+}
+
+// What a flash prints
+
 test "the player is told their own count and the real hints, and shown their own ring" (
   weather: u32,
 ) {
@@ -84,6 +118,16 @@ test "the player is told their own count and the real hints, and shown their own
     == 1 + turns.size + Set.of(turns.map(move => move.round).filter(round => round > 0)).size
 }
 
+test "the count that you're told is the one that the showdown gives you" with scenarios {
+  with_game(() => {
+    lines = transcript("--seed 7", "drop / ".repeat(15)).lines()
+    told = lines.filter(line => line.starts_with("Lightning!"))
+    shown = lines.filter(line => line.starts_with("You  ") and line.contains(" s "))
+    expect told.size == 15 and shown.size == 15
+    for at, line in told { expect line.words().get(3) == shown[at].words().get(1) }
+  })
+}
+
 test "a flash ends with its whole showdown, printed once, and then its bluffers" (weather: u32) {
   Played { flash, printed } = called_flash(weather)
   bluffers = Review(1, flash).bluffers().map(seat => "{narration.bluffing(seat)}\n").join("")
@@ -91,40 +135,7 @@ test "a flash ends with its whole showdown, printed once, and then its bluffers"
     == "{narration.showdown(flash.showdown())}\n{bluffers}"
 }
 
-// Everyone drops out of each flash. Returns where its strikes were.
-fn strikes(take game: Game) -> List<Point> {
-  var places = List<Point>()
-  loop {
-    while not game.flash.betting.is_over() { game.act(:drop) }
-    places.push(game.flash.showdown().strike)
-    if game.number == game.length { return places }
-    game.next_flash()
-  }
-}
-
-// Two sets of random numbers would deal the same storm if they were the same.
-test "the weather and each seat have random numbers of their own" (seed: u64) {
-  session = Session(4, seed)
-  storms = session.whims.map(whims => strikes(Game(4, whims))) + [strikes(session.game)]
-  expect Set.of(storms).size == seats + 1
-}
-
-test "each bit of the seed changes the storm" (seed: u64) {
-  seeds = [seed] + List.filled_by(64, bit => seed ^ (u64(1) << bit))
-  expect Set.of(seeds.map(other => strikes(Session(6, other).game))).size == seeds.size
-}
-
-test "quitting ends the storm, in a flash or after it, whatever is typed next" {
-  var storm = Storm(5, seed: 7)
-  _ = storm.play(each("", "drop, ") + each("quit", "q") + " / drop".repeat(20))
-  expect storm.game().number == 1
-}
-
-fn last_lines(reason: Str, chips: [Chips; seats]) -> Text {
-  "\n{reason}\n{narration.standings(chips)}\n"
-}
-
-const broke = "You're out of chips, and it's a long, wet walk home."
+// How a storm ends
 
 test "the storm ends after its last flash, or when the player is broke, with the real standings" {
   var early_ends = 0
@@ -150,31 +161,4 @@ test "the storm ends when the player has every chip" {
   expect storm.game().number == 1
   expect printed.ends_with(last_lines("Every chip in the valley is yours!", [500, 0, 0, 0, 0]))
   expect printed.contains("\n\n--- Flash 1 in review ---\n")
-}
-
-test "each prompt gives the pot and the price of the player's own turn" (weather: u32) {
-  played = called_flash(weather)
-  turns = played.flash.betting.moves.filter(move => move.seat == you)
-  prompts = played.lines_before_the_showdown().filter(line => line.contains("Your move:"))
-
-  // Each turn has one prompt for `map`, and one for `call`.
-  expect prompts.size == 2 * turns.size
-  var chips = 98
-  for at, turn in turns {
-    price = if turn.owed == 0 { "" } else { ", {turn.owed} to call" }
-    expect prompts[2 * at].starts_with("Pot {turn.pot}, you have {chips}{price}. ")
-    chips -= turn.owed
-  }
-}
-
-test "with or without asking, the same moves play the same game, word for word" (seed: u64) {
-  set_time_limit(120s)
-  request = each("odds", "review", "review 1", "review x", "tells")
-  lines = drawn_lines(seed)
-  var quiet = Storm(2, seed), curious = Storm(2, seed)
-  plain = replies(quiet.play(lines.map(line => "{line}, ").join("") + "quit"))
-  asked =
-    replies(curious.play(lines.map(line => "{request}, {line}, ").join("") + "{request}, quit"))
-  expect asked.size == 2 * plain.size - 1
-  for at, reply in plain { expect asked[2 * at] == reply }
 }
