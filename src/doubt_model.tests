@@ -3,12 +3,15 @@ import random { Rng }
 import ./betting { Action }
 import ./cast { you }
 import ./odds
+import ./outcomes { drawn_turns }
 import ./play { Played, Storm }
+import ./rivals { Doubt }
 import ./transcripts { printed_size }
 import ./view { View }
 
 // The move that a rival would have made without doubt, unless half of their usual return now
-// makes a call of the player's bet worth it. Only a bet of up to `limit` chips is doubted.
+// makes a call of the player's bet worth it. Only a bet of up to `limit` chips is doubted, and
+// however doubted it is, a risky call needs a whole chip to gain.
 fn modeled_move(view: View, limit: Int, edit whims: Rng) -> Action {
   rival = cast.rival_at(view.seat) else panic("it's the player's turn")
   usual = rival.decide(view, none, edit whims)
@@ -19,8 +22,9 @@ fn modeled_move(view: View, limit: Int, edit whims: Rng) -> Action {
 
   if usual is not :drop or not is_doubted { return usual }
   (price, payout) = (F64(view.betting.owed(view.seat)), odds.weigh(view).call)
+  whole_chips_gained_at_best = (payout.most - price).floor()
   needed = [0.5, 0.45, 0.6, 0.3][view.seat - 1]
-  if payout.most >= price and payout.expected >= needed * price { :call } else { :drop }
+  if whole_chips_gained_at_best > 0.0 and payout.expected >= needed * price { :call } else { :drop }
 }
 
 test "doubt follows the bluffs in the reviews so far, and the rivals move as a model of it does" {
@@ -72,4 +76,24 @@ test "doubt follows the bluffs in the reviews so far, and the rivals move as a m
   }
 
   expect starts > 20 and ends > 5 and returns > 0
+}
+
+// Whole storms seldom have a side pot that's just the price of a call, but small stacks do.
+test "the rivals move as the model does where a call could at best break even" {
+  set_time_limit(120s)
+  var even_at_best = 0
+  for seed in 0..5000 {
+    for turn in drawn_turns(seed, deep_stack: 10) {
+      view = turn.view
+      (bettor, _) = view.betting.latest_raise() else continue
+      if bettor != you or turn.move.owed == 0 { continue }
+      rival = cast.rival_at(view.seat) else panic("it's the player's turn")
+      var whims = random.new(seed), same_whims = random.new(seed)
+      action = rival.decide(view, Doubt { seat: you, limit: 10 }, edit whims)
+      expect action == modeled_move(view, 10, edit same_whims)
+      if action is :drop and odds.weigh(view).call.most == F64(turn.move.owed) { even_at_best += 1 }
+    }
+  }
+
+  expect even_at_best > 0
 }
