@@ -1,7 +1,9 @@
 import random
+import server/scenarios
 import ./betting { Betting }
 import ./fixtures { finished_flash }
 import ./hints { Hint }
+import ./transcripts { transcript, with_game }
 
 test "the ring is cut by the hints, and leaves out a rival who dropped" {
   var betting = Betting([100; 5], ante: 2, opener: 3)
@@ -42,6 +44,16 @@ test "wherever the strike was, the ring is drawn through it" {
     // A hill or a landmark may be drawn over it.
     expect drawn.lines()[1 + place.y / 2][1 + place.x] is not ' ' | '.'
   }
+}
+
+test "your hill can hide the whole ring, and the table still gives your share" with scenarios {
+  with_game(() => {
+    text = transcript("--seed 1080", "")
+    expect text.contains("\nLightning! You count 0 seconds, and")
+    drawn = text.lines().filter(line => line.starts_with("|"))[..rows]
+    expect drawn.map(line => line[1..=valley.width].replace(" ", "")).join("") == "CIARY"
+    expect drawn[3].ends_with("|  # You       0     100%")
+  })
 }
 
 test "the showdown's thunder reaches the winner's hill" {

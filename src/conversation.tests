@@ -2,8 +2,8 @@ import server/scenarios
 import ./cast { you }
 import ./play { Storm, called_flash }
 import ./transcripts {
-  drawn_lines, final_chips, next_flash_question, nothing_dealt, replies, standings, transcript,
-  with_game,
+  drawn_lines, final_chips, moves_in, next_flash_question, nothing_dealt, replies, standings,
+  transcript, with_game,
 }
 
 // On your turn
@@ -35,6 +35,23 @@ test "mistakes, the map and help cost nothing, and change nothing" with scenario
   })
 }
 
+test "a refused move asks the same question again" with scenarios {
+  with_game(() => {
+    question = "Pot 218, you have 98, 98 to call. Your move: call or drop?\n"
+    text = transcript("--seed 2874 --flashes 1", "check, raise 5, drop")
+    expect text.count(question) == 3
+    expect replies(text)[1] == "You can't check, as there's a bet to answer.\n{question}"
+    expect replies(text)[2] == "You can't raise now, only call or drop.\n{question}"
+  })
+}
+
+test "f means drop, and all means all in" with scenarios {
+  (short, long) = each(("f", "drop"), ("all", "all in"))
+  with_game(() => {
+    expect transcript("--seed 7", short) == transcript("--seed 7", long)
+  })
+}
+
 test "quitting drops out and pays the pot, and so does the end of the input" with scenarios {
   with_game(() => {
     text = transcript("--seed 7", "quit")
@@ -61,6 +78,19 @@ test "any white space is a blank line" with scenarios {
   })
 }
 
+test "spaces just before the end of the input deal the next flash" with scenarios {
+  with_game(() => {
+    spaces = "  "
+    text = transcript("--seed 7 --flashes 3", "drop, {spaces}", ends_line: false)
+    expect text.count("=== Flash") == 2 and moves_in(2, text).contains("You drop out.")
+    expect text.contains("\nYou head down the hill, and leave the storm to the others.\n")
+    expect standings(text) == "Ivo 112, Rosa 100, You 96, Ada 96, Cal 96"
+
+    without = transcript("--seed 7 --flashes 3", "drop")
+    expect not without.contains("Flash 2") and standings(without).contains("You 98")
+  })
+}
+
 test "trying to leave between flashes costs no ante" with scenarios {
   (typed, refusals) = each(("drop, exit, qiut, map, no, drop, quit", 5), ("drop, exit", 1))
   with_game(() => {
@@ -79,6 +109,14 @@ test "a refusal between flashes asks again, and changes nothing else" with scena
       next_flash_question,
       "{next_flash_question}{nothing_dealt}\n{next_flash_question}",
     )
+  })
+}
+
+test "a mistake between flashes doesn't get the reply that it would on a turn" with scenarios {
+  with_game(() => {
+    text = transcript("--seed 7 --flashes 3", "drop, check, bet, bet x, help me, tells 1, q")
+    for reply in replies(text)[2..7] { expect reply == "{nothing_dealt}\n{next_flash_question}" }
+    expect standings(text) == "Ivo 114, You 98, Ada 98, Cal 98, Rosa 92"
   })
 }
 

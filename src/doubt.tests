@@ -58,6 +58,16 @@ test "honest bets wear doubt off, once the bluffs are just a third" with scenari
   })
 }
 
+test "doubt comes back with a limit from the bluffs before it wore off" with scenarios {
+  typed = "bet 5, bet 2, bet 2 / bet 2, bet 2, bet 2 / drop / bet 2, drop / drop"
+  with_game(() => {
+    text = transcript("--seed 2930 --flashes 5", typed)
+    expect doubts(text) == [none, 10, none, none, 10]
+    expect text.contains("\nYou      7       3      2        2\n")
+    expect standings(text) == "Rosa 158, You 123, Cal 95, Ivo 84, Ada 40"
+  })
+}
+
 // Which of your bets they doubt
 
 test "a bet that's just at the limit is doubted, and one of a chip more isn't" with scenarios {

@@ -29,6 +29,22 @@ test "a move keeps its words after its maker has gone all in" {
     == ["  You bet 5.", "  Ada raises by 50.", "  You call 13, all in!"]
 }
 
+test "the thunder's sound goes by your count" with scenarios {
+  (seed, count, sound) = each(
+    (58, "1 second", "a CRACK that shakes the hill!"),
+    (65, "3 seconds", "a CRACK that shakes the hill!"),
+    (17, "4 seconds", "a heavy boom."),
+    (8, "9 seconds", "a heavy boom."),
+    (19, "10 seconds", "a long roll of thunder."),
+    (29, "15 seconds", "a long roll of thunder."),
+    (11, "16 seconds", "a far-off grumble."),
+  )
+  with_game(() => {
+    expect transcript("--seed {seed}", "")
+      .contains("\nLightning! You count {count}, and then comes {sound}\n")
+  })
+}
+
 fn below_the_map(flash: Flash) -> Text { showdown(flash.showdown()).lines()[20..].join("\n") }
 
 test "a showdown says who won what from whom, side pots included" {

@@ -162,3 +162,23 @@ test "the storm ends when the player has every chip" {
   expect printed.ends_with(last_lines("Every chip in the valley is yours!", [500, 0, 0, 0, 0]))
   expect printed.contains("\n\n--- Flash 1 in review ---\n")
 }
+
+test "quitting in the last flash still lets the storm pass" with scenarios {
+  with_game(() => {
+    text = transcript("--seed 7 --flashes 1", "quit")
+    expect text.contains("--- Showdown ---") and text.contains("\nThe storm has passed.\n")
+    expect not text.contains("in review") and not text.contains("faced  dropped")
+  })
+}
+
+test "losing the last chip to the last ante is going broke" with scenarios {
+  with_game(() => {
+    text = transcript("--seed 10 --flashes 2", "bet 2, raise 85, call /")
+    last_flash = text.cut_text("=== Flash 2 of 2, ante 2 ===\n").1 else panic("no second flash")
+    expect last_flash.starts_with("""
+      Pot 10. Chips: You 0, Ada 96, Cal 96, Ivo 96, Rosa 202.
+      Your rivals doubt your bets of up to 170 chips.
+      """)
+    expect not last_flash.contains("Your move") and last_flash.contains("\n{broke}\n")
+  })
+}
