@@ -24,11 +24,11 @@ pub type Betting {
   pub readonly round: Round = 0,
   pub readonly moves: List<Move> = [],
   opener: Seat,
-  next: Seat,  // The turn is the first from here that has something to decide.
-  last_raise: Int,
+  next: Seat,        // The turn is the first from here that has something to decide.
+  least_raise: Int,  // Only an all-in raise may be for less.
 }
   claim @ante > 0 and every move in @moves { move.round <= @round }
-  claim is_least_raise(@last_raise, @ante, @moves, @round)
+  claim is_least_raise(@least_raise, @ante, @moves, @round)
   claim every player in @players { player.chips + player.stake <= all_chips }
   claim drops_are_covered(@players)
   // Whoever has yet to act in a round is never ahead of someone who could still bet.
@@ -84,7 +84,7 @@ pub fn Betting.new(chips: [Chips; seats], ante: Chips, opener: Seat) -> Betting 
     players[seat] = Player { chips: held - stake, stake, is_in: held > 0 }
   }
 
-  Betting { players, ante, opener, next: opener, last_raise: ante }
+  Betting { players, ante, opener, next: opener, least_raise: ante }
 }
 
 pub fn Betting.pot(self) -> Int { @players.sum(player => player.stake) }
@@ -138,11 +138,11 @@ pub fn Betting.raise_limits(self, seat: Seat) -> (Int, Int)? {
   claim if result is some((least, most)) {
     most == @players[seat].chips - @owed(seat)
       and 0 < least <= most
-      and (is_least_raise(least, @ante, @moves, @round) or least == most < @last_raise)
+      and (is_least_raise(least, @ante, @moves, @round) or least == most < @least_raise)
   }
 
   most = @players[seat].chips - @owed(seat)
-  if most > 0 and @can_be_answered(seat) { (min(@last_raise, most), most) } else { none }
+  if most > 0 and @can_be_answered(seat) { (min(@least_raise, most), most) } else { none }
 }
 
 pub fn Betting.must_act(self, seat: Seat) -> Bool {
@@ -215,7 +215,7 @@ pub fn Betting.act(edit self, action: Action) {
       if amount < least { fail Refusal.too_small(least) }
       if amount > most { fail Refusal.too_large(most) }
       @players[seat].put_in(owed + amount)
-      @last_raise = max(@last_raise, amount)
+      @least_raise = max(@least_raise, amount)
     }
   }
 
@@ -243,6 +243,6 @@ pub fn Betting.next_round(edit self) {
 
   @round += 1
   @next = @opener
-  @last_raise = @ante
+  @least_raise = @ante
   for edit player in @players { player.has_acted = false }
 }

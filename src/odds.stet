@@ -6,15 +6,15 @@ import ./valley { Point, Seat, longest_count, seats }
 import ./view { View }
 
 // How often a rival's betting is assumed to say nothing about their count.
-const doubt = 0.25
+const betting_noise = 0.25
 
 type ByCount = [F64; longest_count + 1]
 
 pub data Odds {
-  chance: F64,      // This is the lookout's chance of being the nearest who's still in.
-  appearance: F64,  // This is the same, as it seems to someone who doesn't know their count.
-  call: Payout,     // This is what they'd be paid after a call, if nobody else dropped out.
-  bluff: Payout,    // This is the same if everyone dropped out who isn't all in.
+  chance: F64,         // This is the lookout's chance of being the nearest who's still in.
+  appearance: F64,     // This is the same, as it seems to someone who doesn't know their count.
+  call: Payout,        // This is what they'd be paid after a call, if nobody else dropped out.
+  scared_off: Payout,  // This is the same if everyone was scared off who isn't all in.
 }
 
 // The chips that a lookout would be paid from the pot as it stands, over the places on their ring.
@@ -30,7 +30,7 @@ pub fn weigh(view: View) -> Odds {
     chance: average(ring, evidence, place => valley.share(view.seat, still_in, place)),
     appearance: average(open, evidence, place => valley.share(view.seat, still_in, place)),
     call: payout(view.seat, pots_after_call(view, still_in), ring, evidence),
-    bluff: payout(view.seat, pots_after_call(view, unscared), ring, evidence),
+    scared_off: payout(view.seat, pots_after_call(view, unscared), ring, evidence),
   }
 }
 
@@ -122,7 +122,7 @@ fn read_rival(view: View, rival: Seat, open: [Point]) -> ByCount {
     if move.action is :drop { still_in.retain(seat => seat != move.seat) }
   }
 
-  for edit fit in fits { fit = doubt + (1.0 - doubt) * fit }
+  for edit fit in fits { fit = betting_noise + (1.0 - betting_noise) * fit }
   fits
 }
 

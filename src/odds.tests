@@ -58,8 +58,8 @@ test "a payout counts each side pot, and leaves out what the lookout can't match
   // The main pot is 34. Seat 0 and Cal also have a side pot of 60, and the rest of Cal's goes back.
   weighed = weigh(View { seat: 0, count: 9, hints: [], betting })
   expect (weighed.call.least, weighed.call.most) == (0.0, 94.0)
-  expect (weighed.bluff.least, weighed.bluff.most) == (60.0, 94.0)
-  expect 94.0 * weighed.chance < weighed.call.expected < weighed.bluff.expected < 94.0
+  expect (weighed.scared_off.least, weighed.scared_off.most) == (60.0, 94.0)
+  expect 94.0 * weighed.chance < weighed.call.expected < weighed.scared_off.expected < 94.0
 }
 
 test "the longest war of raises still leaves a chance that makes sense" {

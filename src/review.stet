@@ -9,9 +9,8 @@ import ./narration
 import ./odds
 import ./valley { Seat }
 
-// `bluffs` has the size of each. `faced` counts the turns with something to call, and `dropped`
-// those of them that were given up.
-data Tells { bets: Int, bluffs: List<Int>, faced: Int, dropped: Int }
+// `faced` counts the turns with something to call, and `dropped` those of them that were given up.
+data Tells { bets: Int, bluff_sizes: List<Int>, faced: Int, dropped: Int }
 
 // A Review can only be made once a flash's betting is over, so nothing in it is still a secret.
 pub type Review {
@@ -34,7 +33,7 @@ pub fn Review.new(number: FlashNumber, flash: Flash) -> Review {
 fn count_tells(turns: [Turn], seat: Seat) -> Tells {
   Tells {
     bets: turns.count(turn => turn.move.seat == seat and turn.move.action is :raise(_)),
-    bluffs: turns.filter_map(turn => bluff_size(turn, seat)),
+    bluff_sizes: turns.filter_map(turn => bluff_size(turn, seat)),
     faced: turns.count(turn => is_facing_a_bet(turn, seat)),
     dropped: turns.count(turn => is_facing_a_bet(turn, seat) and turn.move.action is :drop),
   }
@@ -48,7 +47,7 @@ fn bluff_size(turn: Turn, seat: Seat) -> Int? {
 fn is_facing_a_bet(turn: Turn, seat: Seat) -> Bool { turn.move.seat == seat and turn.move.owed > 0 }
 
 pub fn Review.bluffers(self) -> List<Seat> {
-  valley.everyone.filter(seat => not @tells[seat].bluffs.is_empty())
+  valley.everyone.filter(seat => not @tells[seat].bluff_sizes.is_empty())
 }
 
 pub fn Review.report(self) -> Text {
@@ -102,7 +101,7 @@ pub fn tells_table(finished: [Review]) -> Text {
     rows.push([
       names[seat],
       "{own.sum(tells => tells.bets)}",
-      "{own.sum(tells => tells.bluffs.size)}",
+      "{own.sum(tells => tells.bluff_sizes.size)}",
       "{own.sum(tells => tells.faced)}",
       "{own.sum(tells => tells.dropped)}",
     ])
@@ -116,9 +115,9 @@ pub fn tells_table(finished: [Review]) -> Text {
 // from an honest bet takes its maker's count.
 pub fn doubt_limit(seat: Seat, finished: [Review]) -> Int? {
   bets = finished.sum(review => review.tells[seat].bets)
-  bluffs = finished.flat_map(review => review.tells[seat].bluffs)
-  largest = try bluffs.max()
-  if bluffs.size >= 2 and 3 * bluffs.size > bets { 2 * largest } else { none }
+  sizes = finished.flat_map(review => review.tells[seat].bluff_sizes)
+  largest = try sizes.max()
+  if sizes.size >= 2 and 3 * sizes.size > bets { 2 * largest } else { none }
 }
 
 pub type Request = latest | numbered(Int) | not_a_number | tells

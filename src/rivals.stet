@@ -101,7 +101,7 @@ fn room_to_bluff(view: View, weighed: Odds) -> F64 {
   owed = view.betting.owed(view.seat)
 
   // Those who are all in can't be scared off, and may leave nothing to bluff for.
-  if weighed.bluff.expected <= F64(owed) { return 0.0 }
+  if weighed.scared_off.expected <= F64(owed) { return 0.0 }
   story = min(2.0 * weighed.appearance, 1.0)
   if owed > 0 { story / 5.0 } else { story }
 }
