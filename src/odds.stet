@@ -20,15 +20,34 @@ pub data Odds {
 // The chips that a lookout would be paid from the pot as it stands, over the places on their ring.
 pub data Payout { least: F64, expected: F64, most: F64 }
 
-pub fn weigh(view: View) -> Odds {
+// `open` has the places that the hints allow, and `ring` those of them that fit the lookout's
+// count. `evidence` has, for each seat, how well each count would explain its betting.
+data Weighing {
+  open: List<Point>,
+  ring: List<Point>,
+  still_in: List<Seat>,
+  evidence: List<ByCount>,
+}
+
+fn Weighing.new(view: View) -> Weighing {
   open = hints.places_allowed(view.hints)
   evidence = read_rivals(view, open)
-  ring = view.ring()
-  still_in = view.betting.still_in()
+  Weighing { open, ring: view.ring(), still_in: view.betting.still_in(), evidence }
+}
+
+// How likely a seat is to be the nearest who's still in, if the strike was at one of these places.
+fn Weighing.chance(self, seat: Seat, places: [Point]) -> F64 {
+  if not @still_in.has(seat) { return 0.0 }
+  average(places, @evidence, place => valley.share(seat, @still_in, place))
+}
+
+pub fn weigh(view: View) -> Odds {
+  weighing = Weighing(view)
+  Weighing { open, ring, still_in, evidence } = weighing
   unscared = still_in.filter(seat => seat == view.seat or view.betting.players[seat].is_all_in())
   Odds {
-    chance: average(ring, evidence, place => valley.share(view.seat, still_in, place)),
-    appearance: average(open, evidence, place => valley.share(view.seat, still_in, place)),
+    chance: weighing.chance(view.seat, ring),
+    appearance: weighing.chance(view.seat, open),
     call: payout(view.seat, pots_after_call(view, still_in), ring, evidence),
     scared_off: payout(view.seat, pots_after_call(view, unscared), ring, evidence),
   }
@@ -36,13 +55,8 @@ pub fn weigh(view: View) -> Odds {
 
 // How likely the view's owner should think each seat to be the nearest who's still in.
 pub fn chances(view: View) -> List<F64> {
-  evidence = read_rivals(view, hints.places_allowed(view.hints))
-  ring = view.ring()
-  still_in = view.betting.still_in()
-  valley.everyone.map(seat => {
-    if not still_in.has(seat) { return 0.0 }
-    average(ring, evidence, place => valley.share(seat, still_in, place))
-  })
+  weighing = Weighing(view)
+  valley.everyone.map(seat => weighing.chance(seat, weighing.ring))
 }
 
 // Each place counts for as much as it explains the betting.
