@@ -113,7 +113,7 @@ pub fn percent(share: F64) -> Text {
 pub fn strike(showdown: Showdown) -> Text {
   still_in = valley.everyone.filter(seat => showdown.players[seat].is_in)
   winners = valley.nearest(still_in, showdown.strike)
-  radius = F64(valley.squared_steps(valley.hills[winners[0]], showdown.strike)).sqrt()
+  radius = F64(valley.squared_steps_from(winners[0], showdown.strike)).sqrt()
   var canvas = Canvas {}
   for place in valley.points {
     distance = F64(valley.squared_steps(place, showdown.strike)).sqrt()

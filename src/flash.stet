@@ -170,7 +170,7 @@ pub fn Flash.showdown(self) -> Showdown {
 }
 
 fn entry(seat: Seat, player: Player, strike: Point) -> Entry {
-  distance = valley.squared_steps(valley.hills[seat], strike)
+  distance = valley.squared_steps_from(seat, strike)
   Entry { stake: player.stake, is_in: player.is_in, distance }
 }
 

@@ -38,33 +38,36 @@ pub fn squared_steps(a: Point, b: Point) -> Int {
   (a.x - b.x) * (a.x - b.x) + (a.y - b.y) * (a.y - b.y)
 }
 
+// Spec functions and the tests' models don't call this, so that they'd catch a slip in it.
+pub fn squared_steps_from(seat: Seat, strike: Point) -> Int { squared_steps(hills[seat], strike) }
+
 // The distance from a lookout to a strike, rounded down.
 pub fn meters(seat: Seat, strike: Point) -> Int {
-  (squared_steps(hills[seat], strike) * meters_per_step * meters_per_step).isqrt()
+  (squared_steps_from(seat, strike) * meters_per_step * meters_per_step).isqrt()
 }
 
 // The time from flash to thunder, to the nearest second.
 pub fn count(seat: Seat, strike: Point) -> Count {
   // Half a second isn't a whole number of meters, so rounding from `meters` could be a second out.
-  half_meters = (4 * squared_steps(hills[seat], strike) * meters_per_step * meters_per_step).isqrt()
+  half_meters = (4 * squared_steps_from(seat, strike) * meters_per_step * meters_per_step).isqrt()
   (half_meters + sound_meters_per_second) / (2 * sound_meters_per_second)
 }
 
 pub fn is_nearer(seat: Seat, other: Seat, strike: Point) -> Bool {
-  squared_steps(hills[seat], strike) < squared_steps(hills[other], strike)
+  squared_steps_from(seat, strike) < squared_steps_from(other, strike)
 }
 
 // Returns those of the lookouts who are nearest to the strike. There are several only in a tie.
 pub fn nearest(lookouts: [Seat], strike: Point) -> List<Seat> {
   lookouts.filter(seat => {
-    distance = squared_steps(hills[seat], strike)
-    lookouts.all(other => distance <= squared_steps(hills[other], strike))
+    distance = squared_steps_from(seat, strike)
+    lookouts.all(other => distance <= squared_steps_from(other, strike))
   })
 }
 
 // The part of a pot among these lookouts that one of them would win.
 pub fn share(seat: Seat, lookouts: [Seat], strike: Point) -> F64 {
-  distance = squared_steps(hills[seat], strike)
-  if lookouts.any(other => squared_steps(hills[other], strike) < distance) { return 0.0 }
-  1.0 / F64(lookouts.count(other => squared_steps(hills[other], strike) == distance))
+  distance = squared_steps_from(seat, strike)
+  if lookouts.any(other => squared_steps_from(other, strike) < distance) { return 0.0 }
+  1.0 / F64(lookouts.count(other => squared_steps_from(other, strike) == distance))
 }
