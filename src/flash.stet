@@ -88,6 +88,8 @@ pub fn Flash.act(edit self, action: Action) {
   }
 
   before = @betting
+
+  // allow(slow-guard): checking that it's someone's turn only loops over the five seats.
   @betting.act(action)
   @before_moves.push(before)
 }
