@@ -1,5 +1,7 @@
 import server/scenarios
+import ./outcomes { could_cost_more_than_a_call, drawn_turns }
 import ./transcripts { doubts, next_flash_question, rows_of, side_pot_game, transcript, with_game }
+import ./valley { seats }
 
 // The lines that begin with these words, in a flash's review.
 fn reviewed(words: Str, number: Int, text: Str) -> List<Text> {
@@ -12,6 +14,37 @@ fn reviewed(words: Str, number: Int, text: Str) -> List<Text> {
 fn closing_tells(text: Str) -> Text { rows_of(text.split_text("\n\n").list().last_items(2)[0]) }
 
 // Which bets are bluffs
+
+test "an even share is judged after rounding" {
+  expect is_under_even_share(0.194, 5) and not is_under_even_share(0.196, 5)
+  expect is_under_even_share(0.334, 3) and not is_under_even_share(0.336, 3)
+  expect is_under_even_share(0.494, 2) and not is_under_even_share(0.496, 2)
+}
+
+test "an even share goes by the number that's printed, halves included" {
+  lookouts = each(2..=seats)
+  for step in 0..=2000 {
+    share = F64(step) / 2000.0
+    printed = percent.text(share).trim_chars(ascii_set("<>%")).to_int() else panic("no number")
+    expect is_under_even_share(share, lookouts) == (printed * lookouts < 100)
+  }
+}
+
+test "whatever the stacks, a weak bet is a bluff just when the real pot could take some of it" {
+  set_time_limit(120s)
+  var bluffs = 0, safe_bets = 0
+  for seed in 0..2000 {
+    for turn in drawn_turns(seed) {
+      is_weak_bet = turn.move.action is :raise(_)
+        and is_under_even_share(chance(turn), turn.view.betting.still_in().size)
+      is_at_risk = is_weak_bet and could_cost_more_than_a_call(turn)
+      expect is_bluff(turn) == is_at_risk
+      if is_at_risk { bluffs += 1 } else if is_weak_bet { safe_bets += 1 }
+    }
+  }
+
+  expect bluffs > 1000 and safe_bets > 50
+}
 
 test "a bet that's sure to win its side pot isn't a bluff" with scenarios {
   typed = "drop / drop / bet 2, call, bet 2 / bet 2, bet 2, bet 2 / bet 2, bet 2, bet 2 / drop / "

@@ -4,6 +4,7 @@ import unicode
 import ./cast { names }
 import ./flash { Showdown }
 import ./odds
+import ./percent
 import ./valley { Point, Seat }
 import ./view { View }
 
@@ -72,7 +73,7 @@ fn ring_table(view: View) -> Text {
     lines.push([
       "{Char(ring_symbol(view, seat))} {names[seat]}",
       if low == high { "{low}" } else { "{low}-{high}" },
-      percent(share_of_ring(seat, still_in, places)),
+      percent.text(share_of_ring(seat, still_in, places)),
     ])
   }
 
@@ -93,20 +94,13 @@ pub fn odds_table(view: View) -> Text {
   var lines: List<List<Text>> = [["", "by map", "by bets"]]
   for seat in still_in {
     by_map = share_of_ring(seat, still_in, places)
-    lines.push([names[seat], percent(by_map), percent(chances[seat])])
+    lines.push([names[seat], percent.text(by_map), percent.text(chances[seat])])
   }
 
   text = unicode.format_table(lines, [:left, :right, :right]).trim_end()
   owed = view.betting.owed(view.seat)
   if owed == 0 { return text }
   "{text}\nCalling {owed} brings back {odds.weigh(view).call.expected.to_fixed(1)} on average."
-}
-
-// Only a certainty is shown as 0% or 100%.
-pub fn percent(share: F64) -> Text {
-  if 0.0 < share < 0.01 { return "<1%" }
-  if 0.99 < share < 1.0 { return ">99%" }
-  "{(share * 100.0).to_fixed(0)}%"
 }
 
 // Shows the strike, and how far its thunder had spread when the winner heard it.

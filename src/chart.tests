@@ -81,6 +81,3 @@ test "the showdown's thunder reaches the winner's hill" {
     +--|- 2 km --|-----------------------------------+
     """
 }
-
-expect [0.0, 0.004, 0.5, 0.996, 1.0].map(share => percent(share)).join(" ")
-  == "0% <1% 50% >99% 100%"

@@ -1,12 +1,12 @@
 // Looks back over the flashes that are finished.
 import unicode
+import ./bluffs
 import ./cast { names }
-import ./chart
 import ./flash { Flash, Turn }
 import ./game { FlashNumber }
 import ./hints { Hint }
 import ./narration
-import ./odds
+import ./percent
 import ./valley { Seat }
 
 // `faced` counts the turns with something to call, and `dropped` those of them that were given up.
@@ -41,7 +41,7 @@ fn count_tells(turns: [Turn], seat: Seat) -> Tells {
 
 fn bluff_size(turn: Turn, seat: Seat) -> Int? {
   :raise(size) = turn.move.action else return none
-  if turn.move.seat == seat and is_bluff(turn) { size } else { none }
+  if turn.move.seat == seat and bluffs.is_bluff(turn) { size } else { none }
 }
 
 fn is_facing_a_bet(turn: Turn, seat: Seat) -> Bool { turn.move.seat == seat and turn.move.owed > 0 }
@@ -63,35 +63,9 @@ pub fn Review.report(self) -> Text {
 }
 
 fn annotated(turn: Turn) -> Text {
-  verdict = if is_bluff(turn) { ", a bluff" } else { "" }
-  notes = "{turn.view.count} s, {chart.percent(chance(turn))}{verdict}"
+  verdict = if bluffs.is_bluff(turn) { ", a bluff" } else { "" }
+  notes = "{turn.view.count} s, {percent.text(bluffs.chance(turn))}{verdict}"
   "{narration.move_line(turn.move)} ({notes})"
-}
-
-fn chance(turn: Turn) -> F64 {
-  // A chance is weighed from what the move's maker knew then, with no hindsight.
-  claim odds.chances.calls.size == 1
-  claim last odds.chances(view) returned chances
-    and identical(view, turn.view)
-    and identical(result, chances[view.seat])
-
-  odds.chances(turn.view)[turn.view.seat]
-}
-
-fn is_bluff(turn: Turn) -> Bool {
-  // Nobody is called a bluffer who could see that they'd lose no more than a call put at stake.
-  claim if result {
-    any strike in turn.view.ring() { turn.view.risks_more_than_a_call(strike) }
-  }
-
-  turn.move.action is :raise(_)
-    and is_under_even_share(chance(turn), turn.view.betting.still_in().size)
-    and turn.view.could_lose_a_raise()
-}
-
-// This goes by the whole percentage that's printed, so that the player can check it.
-fn is_under_even_share(share: F64, lookouts: Int) -> Bool {
-  (share * 100.0).round() * F64(lookouts) < 100.0
 }
 
 pub fn tells_table(finished: [Review]) -> Text {

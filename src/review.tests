@@ -1,11 +1,9 @@
 import server/scenarios
 import ./fixtures { finished_flash }
-import ./outcomes { could_cost_more_than_a_call, drawn_turns }
 import ./transcripts {
   answers, final_chips, nothing_dealt, replay_options, rows_of, side_pot_game, standings,
   transcript, with_game,
 }
-import ./valley { seats }
 
 const not_reviewed = "Only a finished flash can be reviewed."
 
@@ -25,37 +23,6 @@ test "the tells have everyone's row, and leave out a drop with nothing to call" 
     Ivo      0       0      2        2
     Rosa     2       0      2        0
     """
-}
-
-test "an even share is judged after rounding" {
-  expect is_under_even_share(0.194, 5) and not is_under_even_share(0.196, 5)
-  expect is_under_even_share(0.334, 3) and not is_under_even_share(0.336, 3)
-  expect is_under_even_share(0.494, 2) and not is_under_even_share(0.496, 2)
-}
-
-test "an even share goes by the number that's printed, halves included" {
-  lookouts = each(2..=seats)
-  for step in 0..=2000 {
-    share = F64(step) / 2000.0
-    printed = chart.percent(share).trim_chars(ascii_set("<>%")).to_int() else panic("no number")
-    expect is_under_even_share(share, lookouts) == (printed * lookouts < 100)
-  }
-}
-
-test "whatever the stacks, a weak bet is a bluff just when the real pot could take some of it" {
-  set_time_limit(120s)
-  var bluffs = 0, safe_bets = 0
-  for seed in 0..2000 {
-    for turn in drawn_turns(seed) {
-      is_weak_bet = turn.move.action is :raise(_)
-        and is_under_even_share(chance(turn), turn.view.betting.still_in().size)
-      is_at_risk = is_weak_bet and could_cost_more_than_a_call(turn)
-      expect is_bluff(turn) == is_at_risk
-      if is_at_risk { bluffs += 1 } else if is_weak_bet { safe_bets += 1 }
-    }
-  }
-
-  expect bluffs > 1000 and safe_bets > 50
 }
 
 test "a review between flashes gives each move's count, chance and bluff" with scenarios {
