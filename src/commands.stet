@@ -3,7 +3,10 @@ import ./betting { Action, Betting, Refusal }
 import ./review { Request }
 import ./valley { Seat }
 
-pub type Command = act(Action) | map | odds | look_back(Request) | help | quit
+// These are answered in the same way on a turn and between flashes.
+pub type Query = review(Request) | tells
+
+pub type Command = act(Action) | map | odds | query(Query) | help | quit
 
 pub table Mistake | message: Str {
   unknown         | "I don't know that one. Type help for the rules."
@@ -28,17 +31,17 @@ pub fn parse(line: Str, betting: Betting, seat: Seat) -> Command {
     ["odds"] => :odds
     ["help" | "h" | "?"] => :help
     ["quit" | "q"] => :quit
-    else => :look_back(parse_look_back(line) else fail Mistake.unknown)
+    else => :query(parse_query(line) else fail Mistake.unknown)
   }
 }
 
 // Returns none unless the line asks about the finished flashes.
-pub fn parse_look_back(line: Str) -> Request? {
+pub fn parse_query(line: Str) -> Query? {
   lowered = line.lower_ascii()
   match lowered.words().list() {
-    ["review"] => :latest
-    ["review", word] if word.to_int() is some(number) => :numbered(number)
-    ["review", ..] => :not_a_number
+    ["review"] => :review(:latest)
+    ["review", word] if word.to_int() is some(number) => :review(:numbered(number))
+    ["review", ..] => :review(:not_a_number)
     ["tells"] => :tells
     else => none
   }

@@ -18,17 +18,16 @@ test "commands can be short, spaced out or in capitals" {
 }
 
 test "review takes one number at most, and has no short form" {
-  expect parse(" Review ", facing(:call), 0) == :look_back(:latest)
-  expect parse_look_back(each("review 12", "REVIEW\t12 ", "review 012", "review +12"))
-    == :numbered(12)
-  expect parse_look_back(
-    each("review x", "review 1 1", "review 1.0", "review 99999999999999999999")
-  ) == :not_a_number
-  expect parse_look_back(each("", "r", "rev", "review1", "reviews")) is none
+  expect parse(" Review ", facing(:call), 0) == :query(:review(:latest))
+  expect parse_query(each("review 12", "REVIEW\t12 ", "review 012", "review +12"))
+    == :review(:numbered(12))
+  expect parse_query(each("review x", "review 1 1", "review 1.0", "review 99999999999999999999"))
+    == :review(:not_a_number)
+  expect parse_query(each("", "r", "rev", "review1", "reviews")) is none
 }
 
 test "tells stands alone, and has no short form" {
-  expect parse(each("tells", " TELLS "), facing(:call), 0) == :look_back(:tells)
+  expect parse(each("tells", " TELLS "), facing(:call), 0) == :query(:tells)
   expect parse(each("t", "tell", "tells 1"), facing(:call), 0) fails :unknown
 }
 

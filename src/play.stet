@@ -5,12 +5,13 @@ import system
 import ./betting { Betting, Refusal }
 import ./cast { you }
 import ./chart
-import ./commands
+import ./commands { Query }
 import ./flash { Flash }
 import ./game { Ending, FlashNumber, Game }
 import ./narration
 import ./review { Review }
 import ./rivals { Doubt, Rival }
+import ./tells { Tally }
 import ./valley { Seat, seats }
 import ./view { View }
 
@@ -42,7 +43,8 @@ const rules = """
 type Session {
   game: Game,
   whims: [Rng; seats],
-  finished: List<Review> = [],
+  reviews: List<Review> = [],
+  tally: Tally = Tally.empty(),
   has_quit: Bool = false,
 }
 
@@ -69,24 +71,25 @@ fn Session.play_storm(edit self) {
   claim never uses Game.new
 
   // Each further ante needs an answer of its own, given once the flash before it was over.
-  claim before wants_another(_) {
+  claim before Session.wants_another(_) {
     Session.play_flash.calls.size == Game.next_flash.calls.size + 1
   }
 
   claim before Game.next_flash(_) {
-    last wants_another returned true and wants_another.calls.size == Game.next_flash.calls.size + 1
+    last Session.wants_another returned true
+      and Session.wants_another.calls.size == Game.next_flash.calls.size + 1
   }
 
   Console.print("CLOSEST TO THE LIGHTNING\n\n{rules}")
   @play_flash()
-  while @game.ending(you) is none and not @has_quit and wants_another(@finished) {
+  while @game.ending(you) is none and not @has_quit and @wants_another() {
     @game.next_flash()
     @play_flash()
   }
 
   // No question follows the last showdown, so the player had no way to ask for these.
   if @game.ending(you) is not none and not @has_quit {
-    Console.print("\n{review.answer(:latest, @finished)}\n\n{review.tells_table(@finished)}")
+    Console.print("\n{@answer(:review(:latest))}\n\n{@answer(:tells)}")
   }
 
   Console.print("\n{farewell(@game.ending(you))}")
@@ -111,9 +114,7 @@ fn Session.play_flash(edit self) {
   }
 
   // Doubt comes from the earlier flashes alone, so it can't tell a rival anything about this one.
-  claim before Rival.decide(_, _, doubt, _) {
-    doubt?.limit == review.doubt_limit(you, old @finished)
-  }
+  claim before Rival.decide(_, _, doubt, _) { doubt?.limit == review.doubt_limit(you, old @tally) }
 
   // Only the player is doubted, and only up to the limit that this flash's line gave them.
   claim before Rival.decide(_, _, doubt, _) {
@@ -147,9 +148,10 @@ fn Session.play_flash(edit self) {
   }
 
   Console.print("\n--- Showdown ---\n{narration.showdown(@game.flash.showdown())}")
-  latest = Review(@game.number, @game.flash)
+  latest = Tally(@game.flash)
   for seat in latest.bluffers() { Console.print(narration.bluffing(seat)) }
-  @finished.push(latest)
+  @tally.add(latest)
+  @reviews.push(Review(@game.number, @game.flash))
 }
 
 // The whims are as the last rival's turn left them, or as they were at the start if there's been
@@ -161,7 +163,7 @@ spec fn are_whims_untouched(now: Session, start: Session) -> Bool {
 
 // The rivals never doubt each other.
 fn Session.doubt(self) -> Doubt? {
-  Doubt { seat: you, limit: try review.doubt_limit(you, @finished) }
+  Doubt { seat: you, limit: try review.doubt_limit(you, @tally) }
 }
 
 fn Session.take_rival_turn(edit self) uses nothing {
@@ -250,7 +252,7 @@ fn Session.obey(edit self, line: Str) -> Bool {
   }
 
   // Asking is free: it uses up no turn, no chips and no random numbers.
-  claim if last commands.parse returned command and command is :odds | :look_back(_) {
+  claim if last commands.parse returned command and command is :odds | :query(_) {
     identical(self, old self) and (fails or not result)
   }
 
@@ -264,14 +266,14 @@ fn Session.obey(edit self, line: Str) -> Bool {
     }
     :map => @show_ring()
     :odds => @show_odds()
-    :look_back(request) => Console.print(review.answer(request, @finished))
+    :query(query) => Console.print(@answer(query))
     :help => Console.print(rules)
   }
 
   command is :act(_) | :quit
 }
 
-fn wants_another(finished: [Review]) -> Bool {
+fn Session.wants_another(self) -> Bool {
   // A blank line means yes, and nothing else does.
   claim if succeeds {
     last io.read_stdin_line returned typed
@@ -281,8 +283,8 @@ fn wants_another(finished: [Review]) -> Bool {
   loop {
     line = ask("\nPress Enter for the next flash, or type quit.")
     if line.is_blank() { return true }
-    if commands.parse_look_back(line) is some(request) {
-      Console.print(review.answer(request, finished))
+    if commands.parse_query(line) is some(query) {
+      Console.print(@answer(query))
       continue
     }
 
@@ -291,6 +293,13 @@ fn wants_another(finished: [Review]) -> Bool {
       "help" | "h" | "?" => Console.print(rules)
       else => Console.print("Nothing was dealt. Press Enter alone to go on, or type quit.")
     }
+  }
+}
+
+fn Session.answer(self, query: Query) -> Text {
+  match query {
+    :review(request) => review.answer(request, @reviews)
+    :tells => @tally.report()
   }
 }
 

@@ -44,7 +44,7 @@ pub fn Storm.whims(self) -> [Rng; seats] { @session.whims }
 
 // The answer to a line such as "review 2" or "tells".
 pub fn Storm.answer(self, line: Str) -> Text {
-  review.answer(commands.parse_look_back(line) else panic("not a request"), @session.finished)
+  @session.answer(commands.parse_query(line) else panic("not a query"))
 }
 
 // A flash in which the player looks at the map and calls at each turn.
@@ -130,7 +130,7 @@ test "the count that you're told is the one that the showdown gives you" with sc
 
 test "a flash ends with its whole showdown, printed once, and then its bluffers" (weather: u32) {
   Played { flash, printed } = called_flash(weather)
-  bluffers = Review(1, flash).bluffers().map(seat => "{narration.bluffing(seat)}\n").join("")
+  bluffers = Tally(flash).bluffers().map(seat => "{narration.bluffing(seat)}\n").join("")
   expect printed.cut_text("--- Showdown ---\n").1
     == "{narration.showdown(flash.showdown())}\n{bluffers}"
 }

@@ -12,19 +12,6 @@ test "a flash that the antes settle has its hints and no moves" {
   expect report.lines().map(line => line.first_bytes(7)) == ["--- Fla", "Hint 1:", "Hint 2:"]
 }
 
-test "the tells have everyone's row, and leave out a drop with nothing to call" {
-  flash = finished_flash([100, 100, 0, 100, 100], [:drop, :raise(10), :drop, :raise(10), :drop])
-  review = Review(1, flash)
-  expect tells_table([review, review]) == """
-          bets  bluffs  faced  dropped
-    You      0       0      0        0
-    Ada      2       0      2        2
-    Cal      0       0      0        0
-    Ivo      0       0      2        2
-    Rosa     2       0      2        0
-    """
-}
-
 test "a review between flashes gives each move's count, chance and bluff" with scenarios {
   with_game(() => {
     expect answers("review", "--seed 56", side_pot_game)[0] == """

@@ -5,7 +5,7 @@ import ./cast { you }
 import ./flash { Flash }
 import ./hints { Hint }
 import ./play { Played, Storm, called_flash }
-import ./review { Review }
+import ./tells { Tally }
 import ./transcripts { replies, transcript, typing, with_game }
 import ./valley { Count, Seat, seats }
 
@@ -49,7 +49,7 @@ test "a rival's answer to a bet doesn't depend on whether it's a bluff" {
   var earlier = Map<Knowledge, (Action, Bool)>(), comparisons = 0
   for weather in 0..600 {
     flash = start.play_flash_in(weather, "bet 2, drop, ".repeat(2)).flash
-    has_bluffed = Review(1, flash).bluffers().has(you)
+    has_bluffed = Tally(flash).bluffers().has(you)
     for at, move in flash.betting.moves {
       if move.seat == you { continue }
       known = knowledge(flash, move.seat, move.round, at)
