@@ -2,10 +2,11 @@
 import random { Rng }
 import ./betting { Action }
 import ./cast { you }
+import ./doubt { Doubt }
 import ./odds
 import ./outcomes { drawn_turns }
 import ./play { Played, Storm }
-import ./rivals { Doubt }
+import ./rivals { Rival }
 import ./transcripts { printed_size }
 import ./view { View }
 
@@ -13,7 +14,7 @@ import ./view { View }
 // makes a call of the player's bet worth it. Only a bet of up to `limit` chips is doubted, and
 // however doubted it is, a risky call needs a whole chip to gain.
 fn modeled_move(view: View, limit: Int, edit whims: Rng) -> Action {
-  rival = cast.rival_at(view.seat) else panic("it's the player's turn")
+  rival = Rival.at(view.seat) else panic("it's the player's turn")
   usual = rival.decide(view, none, edit whims)
   var is_doubted = false
   for move in view.betting.moves {
@@ -87,7 +88,7 @@ test "the rivals move as the model does where a call could at best break even" {
       view = turn.view
       (bettor, _) = view.betting.latest_raise() else continue
       if bettor != you or turn.move.owed == 0 { continue }
-      rival = cast.rival_at(view.seat) else panic("it's the player's turn")
+      rival = Rival.at(view.seat) else panic("it's the player's turn")
       var whims = random.new(seed), same_whims = random.new(seed)
       action = rival.decide(view, Doubt { seat: you, limit: 10 }, edit whims)
       expect action == modeled_move(view, 10, edit same_whims)

@@ -6,11 +6,12 @@ import ./betting { Betting, Refusal }
 import ./cast { you }
 import ./chart
 import ./commands { Query }
+import ./doubt { Doubt }
 import ./flash { Flash }
 import ./game { Ending, FlashNumber, Game }
 import ./narration
 import ./review { Review }
-import ./rivals { Doubt, Rival }
+import ./rivals { Rival }
 import ./tells { Tally }
 import ./valley { Seat, seats }
 import ./view { View }
@@ -110,11 +111,11 @@ fn Session.play_flash(edit self) {
 
   // A rival is only ever asked to decide from the view that the flash gave for their own seat.
   claim before Rival.decide(rival, view, _, _) {
-    last Flash.view returned view and cast.rival_at(view.seat) == rival
+    last Flash.view returned view and Rival.at(view.seat) == rival
   }
 
   // Doubt comes from the earlier flashes alone, so it can't tell a rival anything about this one.
-  claim before Rival.decide(_, _, doubt, _) { doubt?.limit == review.doubt_limit(you, old @tally) }
+  claim before Rival.decide(_, _, doubt, _) { doubt == Doubt.earned(old @tally) }
 
   // Only the player is doubted, and only up to the limit that this flash's line gave them.
   claim before Rival.decide(_, _, doubt, _) {
@@ -134,7 +135,7 @@ fn Session.play_flash(edit self) {
 
   Console.print("\n=== Flash {@game.number} of {@game.length}, ante {@game.flash.betting.ante} ===")
   Console.print(narration.chips_in_hand(@game.flash.betting))
-  if @doubt() is some(doubt) { Console.print(narration.doubt_line(doubt.limit)) }
+  if Doubt.earned(@tally) is some(doubt) { Console.print(narration.doubt_line(doubt.limit)) }
   Console.print(narration.thunder(@your_view().count))
   @show_ring()
   while not @game.flash.betting.is_over() {
@@ -161,11 +162,6 @@ spec fn are_whims_untouched(now: Session, start: Session) -> Bool {
     or (Session.take_rival_turn never called and identical(start.whims, now.whims))
 }
 
-// The rivals never doubt each other.
-fn Session.doubt(self) -> Doubt? {
-  Doubt { seat: you, limit: try review.doubt_limit(you, @tally) }
-}
-
 fn Session.take_rival_turn(edit self) uses nothing {
   // The move that's played is the one that the rival decided on.
   claim before Betting.act(_, action) { last Rival.decide returned action }
@@ -178,8 +174,8 @@ fn Session.take_rival_turn(edit self) uses nothing {
   }
 
   seat = @game.flash.betting.turn() else panic("it's nobody's turn")
-  rival = cast.rival_at(seat) else panic("it's the player's turn")
-  action = rival.decide(@game.flash.view(seat), @doubt(), edit @whims[seat])
+  rival = Rival.at(seat) else panic("it's the player's turn")
+  action = rival.decide(@game.flash.view(seat), Doubt.earned(@tally), edit @whims[seat])
   @game.act(action) catch _ { panic("a rival broke the rules of betting") }
 }
 
@@ -188,7 +184,7 @@ fn Session.take_rival_turn(edit self) uses nothing {
 pub fn rival_cannot_peek(take a: Session, take b: Session, seat: Seat) -> ProofOnly<Bool> {
   proved require a.game.flash.betting.turn() == seat
   proved require identical(a.game.flash.view(seat), b.game.flash.view(seat))
-  proved require a.doubt() == b.doubt()
+  proved require Doubt.earned(a.tally) == Doubt.earned(b.tally)
   proved require identical(a.whims[seat], b.whims[seat])
   claim result
 

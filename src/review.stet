@@ -5,8 +5,6 @@ import ./game { FlashNumber }
 import ./hints { Hint }
 import ./narration
 import ./percent
-import ./tells { Tally }
-import ./valley { Seat }
 
 // A Review can only be made once a flash's betting is over, so nothing in it is still a secret.
 pub type Review { number: FlashNumber, turns: List<Turn>, hints: List<Hint> }
@@ -35,16 +33,6 @@ fn annotated(turn: Turn) -> Text {
   verdict = if bluffs.is_bluff(turn) { ", a bluff" } else { "" }
   notes = "{turn.view.count} s, {percent.text(bluffs.chance(turn))}{verdict}"
   "{narration.move_line(turn.move)} ({notes})"
-}
-
-// Returns the largest bet or raise of a lookout's that's doubted, or none if they haven't been
-// caught bluffing often enough. The flash that's being played can't count, since telling a bluff
-// from an honest bet takes its maker's count.
-pub fn doubt_limit(seat: Seat, tally: Tally) -> Int? {
-  bets = tally.rows[seat].bets
-  sizes = tally.rows[seat].bluff_sizes
-  largest = try sizes.max()
-  if sizes.size >= 2 and 3 * sizes.size > bets { 2 * largest } else { none }
 }
 
 // Which flash the player asked to review.

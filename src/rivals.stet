@@ -1,7 +1,9 @@
 // The computer lookouts. Each decides from its own View, any Doubt and a whim, and is given
 // nothing else.
 import random { Rng }
-import ./betting { Action, Betting }
+import ./betting { Action }
+import ./cast { you }
+import ./doubt { Doubt }
 import ./odds { Odds, Payout }
 import ./pot { Chips }
 import ./valley { Seat }
@@ -16,11 +18,9 @@ pub table Rival | bluffing: F64 | caution: F64 | sizing: F64 {
   rosa          | 0.25          | 0.6          | 0.5
 }
 
-// The rivals doubt this lookout's bets and raises of up to `limit` chips.
-pub data Doubt { seat: Seat, limit: Int }
-
-fn Doubt.reaches_latest_raise(self, betting: Betting) -> Bool {
-  betting.latest_raise() is some((seat, size)) and seat == @seat and size <= @limit
+// Returns none for the person at the keyboard.
+pub fn Rival.at(seat: Seat) -> Rival? {
+  if seat == you { none } else { Rival.all[seat - 1] }
 }
 
 pub fn Rival.decide(self, view: View, doubt: Doubt?, edit whims: Rng) -> Action uses nothing {
@@ -76,9 +76,9 @@ proof fn doubt_never_stops_a_call(rival: Rival, owed: Chips, payout: Payout) {
   }
 }
 
-// Caution only comes into it when a call could either gain or lose. Doubting the bet halves it.
+// Caution only comes into it when a call could either gain or lose.
 fn Rival.is_worth_calling(self, price: F64, payout: Payout, is_doubtful: Bool) -> Bool {
-  caution = if is_doubtful { @caution / 2.0 } else { @caution }
+  caution = doubt.needed_return(@caution, is_doubtful)
 
   // Half a chip doesn't count, since a split pot's odd one may go to the other lookout.
   could_gain = payout.most >= price + 1.0

@@ -13,6 +13,11 @@ fn Rival.decisions(self, view: View, doubt: Doubt? = none) -> List<Action> {
   List.filled_by(200, _ => @decide(view, doubt, edit whims))
 }
 
+test "each rival has their own name" {
+  seat = each(1..seats)
+  expect Rival.at(seat) == Rival.from_name(cast.names[seat].lower_ascii())
+}
+
 test "a sure winner never drops out, and a sure loser never calls a bet" {
   rival = each(Rival.all)
   bets = [Action.raise(each(2, 98)), :drop, :drop, :drop]
