@@ -1,23 +1,28 @@
-// What the player can type on their turn, and what also works between flashes.
+// What the player can type, on their turn and between flashes.
 import ./betting { Action, Betting, Refusal }
 import ./review { Request }
 import ./valley { Seat }
 
 // These are answered in the same way on a turn and between flashes.
-pub type Query = review(Request) | tells
+pub type Query = review(Request) | tells | help
 
-pub type Command = act(Action) | map | odds | query(Query) | help | quit
+pub type Command = act(Action) | map | odds | query(Query) | quit
+
+pub type BetweenFlashes = deal | query(Query) | quit
 
 pub table Mistake | message: Str {
   unknown         | "I don't know that one. Type help for the rules."
   no_amount       | "Say how many of your chips, as in: bet 10"
   bet_to_answer   | "You can't check, as there's a bet to answer."
+  nothing_dealt   | "Nothing was dealt. Press Enter alone to go on, or type quit."
 }
 
 pub fn parse(line: Str, betting: Betting, seat: Seat) -> Command {
   owed = betting.owed(seat)
   lowered = line.lower_ascii()
-  match lowered.words().list() {
+  words = lowered.words().list()
+  if is_quit(words) { return :quit }
+  match words {
     // Someone who means to stay in for free mustn't be charged for a call.
     ["check" | "k"] => if owed == 0 { :act(:call) } else { fail Mistake.bet_to_answer }
     ["call" | "c"] => :act(:call)
@@ -29,20 +34,27 @@ pub fn parse(line: Str, betting: Betting, seat: Seat) -> Command {
     ["drop" | "d" | "fold" | "f"] | ["drop", "out"] => :act(:drop)
     ["map" | "m"] => :map
     ["odds"] => :odds
-    ["help" | "h" | "?"] => :help
-    ["quit" | "q"] => :quit
-    else => :query(parse_query(line) else fail Mistake.unknown)
+    else => :query(parse_query(words) else fail Mistake.unknown)
   }
 }
 
-// Returns none unless the line asks about the finished flashes.
-pub fn parse_query(line: Str) -> Query? {
+pub fn parse_between_flashes(line: Str) -> BetweenFlashes {
+  if line.is_blank() { return :deal }
   lowered = line.lower_ascii()
-  match lowered.words().list() {
+  words = lowered.words().list()
+  if is_quit(words) { return :quit }
+  :query(parse_query(words) else fail Mistake.nothing_dealt)
+}
+
+fn is_quit(words: [Str]) -> Bool { words is ["quit" | "q"] }
+
+fn parse_query(words: [Str]) -> Query? {
+  match words {
     ["review"] => :review(:latest)
     ["review", word] if word.to_int() is some(number) => :review(:numbered(number))
     ["review", ..] => :review(:not_a_number)
     ["tells"] => :tells
+    ["help" | "h" | "?"] => :help
     else => none
   }
 }

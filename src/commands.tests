@@ -13,17 +13,19 @@ test "commands can be short, spaced out or in capitals" {
   expect parse(each("drop", "drop out", "d", "fold"), betting, 0) == :act(:drop)
   expect parse(each("map", "m"), betting, 0) == :map
   expect parse(each("odds", " ODDS "), betting, 0) == :odds
-  expect parse(each("help", "h", "?"), betting, 0) == :help
+  expect parse(each("help", "h", "?"), betting, 0) == :query(:help)
   expect parse(each("quit", "q"), betting, 0) == :quit
 }
 
 test "review takes one number at most, and has no short form" {
   expect parse(" Review ", facing(:call), 0) == :query(:review(:latest))
-  expect parse_query(each("review 12", "REVIEW\t12 ", "review 012", "review +12"))
-    == :review(:numbered(12))
-  expect parse_query(each("review x", "review 1 1", "review 1.0", "review 99999999999999999999"))
-    == :review(:not_a_number)
-  expect parse_query(each("", "r", "rev", "review1", "reviews")) is none
+  expect parse_between_flashes(each("review 12", "REVIEW\t12 ", "review 012", "review +12"))
+    == :query(:review(:numbered(12)))
+  expect parse_between_flashes(
+    each("review x", "review 1 1", "review 1.0", "review 99999999999999999999")
+  ) == :query(:review(:not_a_number))
+  expect parse_between_flashes(each("r", "rev", "review1", "reviews")) fails :nothing_dealt
+  expect parse_between_flashes("") == :deal
 }
 
 test "tells stands alone, and has no short form" {

@@ -9,35 +9,13 @@ import ./commands { Query }
 import ./doubt { Doubt }
 import ./flash { Flash }
 import ./game { Ending, FlashNumber, Game }
+import ./help
 import ./narration
 import ./review { Review }
 import ./rivals { Rival }
 import ./tells { Tally }
 import ./valley { Seat, seats }
 import ./view { View }
-
-const rules = """
-  Five lookouts see one flash, and each secretly counts the seconds to its
-  thunder. Your count puts the strike on a ring around your hill, and where it
-  was on that ring decides what everyone else counted. Bet on having been nearest.
-
-  There are three rounds of betting, with a true hint before the second and third.
-  The nearest who stays in wins, but takes no more from a rival than they staked.
-  Ada is steady, Cal is brazen, Ivo is wary, and Rosa hates to drop out.
-  Once showdowns have shown two bluffs of yours, they doubt you and call you more
-  readily, for as long as over a third of your bets and raises have been bluffs.
-  That only goes for a bet or raise of up to twice your largest bluff so far.
-
-    check, call      stay in, for free or by matching the bet
-    bet N, raise N   put in N chips more than a call
-    all in           put in all that you have
-    drop             give up this flash, and your stake
-    odds             see who's likely to be nearest, by the map and by the bets
-    review           go over the last finished flash, with each count and chance
-    review N         do the same for flash N
-    tells            count everyone's bets, bluffs and drops in this storm
-    map, help, quit
-  """
 
 // Each seat has its own whims, apart from the weather. If they were shared, one rival's would
 // depend on how many another had drawn, and so on that one's count.
@@ -81,7 +59,7 @@ fn Session.play_storm(edit self) {
       and Session.wants_another.calls.size == Game.next_flash.calls.size + 1
   }
 
-  Console.print("CLOSEST TO THE LIGHTNING\n\n{rules}")
+  Console.print("CLOSEST TO THE LIGHTNING\n\n{help.text}")
   @play_flash()
   while @game.ending(you) is none and not @has_quit and @wants_another() {
     @game.next_flash()
@@ -263,7 +241,6 @@ fn Session.obey(edit self, line: Str) -> Bool {
     :map => @show_ring()
     :odds => @show_odds()
     :query(query) => Console.print(@answer(query))
-    :help => Console.print(rules)
   }
 
   command is :act(_) | :quit
@@ -278,16 +255,15 @@ fn Session.wants_another(self) -> Bool {
 
   loop {
     line = ask("\nPress Enter for the next flash, or type quit.")
-    if line.is_blank() { return true }
-    if commands.parse_query(line) is some(query) {
-      Console.print(@answer(query))
+    reply = commands.parse_between_flashes(line) catch mistake {
+      Console.print(mistake.message)
       continue
     }
 
-    match line.trim().lower_ascii() {
-      "quit" | "q" => return false
-      "help" | "h" | "?" => Console.print(rules)
-      else => Console.print("Nothing was dealt. Press Enter alone to go on, or type quit.")
+    match reply {
+      :deal => return true
+      :quit => return false
+      :query(query) => Console.print(@answer(query))
     }
   }
 }
@@ -296,6 +272,7 @@ fn Session.answer(self, query: Query) -> Text {
   match query {
     :review(request) => review.answer(request, @reviews)
     :tells => @tally.report()
+    :help => help.text
   }
 }
 

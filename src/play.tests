@@ -44,7 +44,8 @@ pub fn Storm.whims(self) -> [Rng; seats] { @session.whims }
 
 // The answer to a line such as "review 2" or "tells".
 pub fn Storm.answer(self, line: Str) -> Text {
-  @session.answer(commands.parse_query(line) else panic("not a query"))
+  :query(query) = commands.parse_between_flashes(line) else panic("not a query")
+  @session.answer(query)
 }
 
 // A flash in which the player looks at the map and calls at each turn.
