@@ -1,6 +1,4 @@
 import server/scenarios
-import ./cast { you }
-import ./play { Storm, called_flash }
 import ./transcripts {
   drawn_lines, final_chips, moves_in, next_flash_question, nothing_dealt, replies, standings,
   transcript, with_game,
