@@ -84,58 +84,46 @@ table farewell(ending: Ending?) -> Str {
   some(:storm_passed)    => "The storm has passed."
 }
 
+// proofs/play.stet has what's claimed of the rivals' views, doubt and turns in a flash.
 fn Session.play_flash(edit self) {
   // The strike at the showdown is the one from before the first bet.
   claim @game.flash.has_same_strike(old @game.flash) and @game.flash.has_same_hints(old @game.flash)
   claim if succeeds { @game.flash.betting.is_over() }
 
-  // A rival is only ever asked to decide from the view that the flash gave for their own seat.
-  claim before Rival.decide(rival, view, _, _) {
-    last Flash.view returned view and Rival.at(view.seat) == rival
-  }
+  doubt = Doubt.earned(@tally)
+  @announce_flash(doubt)
+  @play_rounds(doubt)
+  @close_flash()
+}
 
-  // Doubt comes from the earlier flashes alone, so it can't tell a rival anything about this one.
-  claim before Rival.decide(_, _, doubt, _) { doubt == Doubt.earned(old @tally) }
-
-  // Only the player is doubted, and only up to the limit that this flash's line gave them.
-  claim before Rival.decide(_, _, doubt, _) {
-    if doubt is some(held) {
-      held.seat == you and last narration.doubt_line(limit) returned _ and limit == held.limit
-    }
-  }
-
-  // No move is made for a rival, and no whim of theirs is touched, except in their own turn.
-  claim never uses Betting.act except [Session.take_your_turn, Session.take_rival_turn]
-  claim before Session.take_your_turn(session) { session.game.flash.betting.turn() == you }
-  claim before Session.take_rival_turn(session) { are_whims_untouched(session, old self) }
-  claim are_whims_untouched(self, old self)
-
-  // Outside a rival's turn, which prints nothing, the only view that's taken is the player's.
-  claim never uses Flash.view except [Session.your_view, Session.take_rival_turn]
-
+fn Session.announce_flash(self, doubt: Doubt?) {
   Console.print("\n=== Flash {@game.number} of {@game.length}, ante {@game.flash.betting.ante} ===")
   Console.print(narration.chips_in_hand(@game.flash.betting))
-  if Doubt.earned(@tally) is some(doubt) { Console.print(narration.doubt_line(doubt.limit)) }
+  if doubt is some(held) { Console.print(narration.doubt_line(held.limit)) }
   Console.print(narration.thunder(@your_view().count))
   @show_ring()
+}
+
+fn Session.play_rounds(edit self, doubt: Doubt?) {
   while not @game.flash.betting.is_over() {
     seat = @game.flash.betting.turn() else {
       @open_round()
       continue
     }
 
-    if seat == you { @take_your_turn() } else { @take_rival_turn() }
+    if seat == you { @take_your_turn() } else { @take_rival_turn(doubt) }
     Console.print(narration.last_move(@game.flash.betting))
   }
-
-  Console.print("\n--- Showdown ---\n{narration.showdown(@game.flash.showdown())}")
-  latest = Tally(@game.flash)
-  for seat in latest.bluffers() { Console.print(narration.bluffing(seat)) }
-  @tally.add(latest)
-  @reviews.push(Review(@game.number, @game.flash))
 }
 
-fn Session.take_rival_turn(edit self) uses nothing {
+fn Session.open_round(edit self) {
+  hint = @game.next_round()
+  betting = @game.flash.betting
+  Console.print("\n{narration.hint_line(betting.round, hint)}")
+  if betting.must_act(you) { @show_ring() }
+}
+
+fn Session.take_rival_turn(edit self, doubt: Doubt?) uses nothing {
   // The move that's played is the one that the rival decided on.
   claim before Betting.act(_, action) { last Rival.decide returned action }
   claim Betting.act.calls.size == 1 and Rival.decide.calls.size == 1
@@ -148,13 +136,17 @@ fn Session.take_rival_turn(edit self) uses nothing {
 
   seat = @game.flash.betting.turn() else panic("it's nobody's turn")
   rival = Rival.at(seat) else panic("it's the player's turn")
-  action = rival.decide(@game.flash.view(seat), Doubt.earned(@tally), edit @whims[seat])
+  action = rival.decide(@game.flash.view(seat), doubt, edit @whims[seat])
   @game.act(action) catch _ { panic("a rival broke the rules of betting") }
 }
 
-fn Session.open_round(edit self) {
-  hint = @game.next_round()
-  betting = @game.flash.betting
-  Console.print("\n{narration.hint_line(betting.round, hint)}")
-  if betting.must_act(you) { @show_ring() }
+// Prints the showdown, and remembers the flash for the reviews and the tells.
+fn Session.close_flash(edit self) {
+  proved require @game.flash.betting.is_over()
+
+  Console.print("\n--- Showdown ---\n{narration.showdown(@game.flash.showdown())}")
+  latest = Tally(@game.flash)
+  for seat in latest.bluffers() { Console.print(narration.bluffing(seat)) }
+  @tally.add(latest)
+  @reviews.push(Review(@game.number, @game.flash))
 }
