@@ -43,7 +43,8 @@
 - A lookout's chance is of being the nearest who's still in, and a tie counts as an equal share. An
   exact half of a percent may round either way.
 - In what a call brings back, everyone who's in contends for as much of the pot as they could match.
-- A rival only bluffs if they'd expect to gain once everyone who isn't all in had dropped out.
+- A rival weighs each side pot, and only bluffs if they'd expect to gain once everyone who isn't all
+  in had dropped out.
 - Those who are all in count toward a bluff's even share. What the maker meant by a bet doesn't
   matter.
 - When my raise is within doubt's limit, the halved return goes for the whole price of a call, even

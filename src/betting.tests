@@ -69,7 +69,7 @@ test "nobody bets against rivals who are all in" {
   expect betting.turn() is none
 }
 
-// The rules of NOTES.md, worked out from the list of moves alone, with no other state to go stale.
+// The rules of betting, worked out from the list of moves alone, with no other state to go stale.
 data Model {
   chips: [Chips; seats],
   ante: Chips,

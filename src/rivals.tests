@@ -6,7 +6,7 @@ import ./hints { Hint }
 import ./outcomes { drawn_turns, endings, played, settled }
 import ./pot { Chips }
 import ./transcripts { doubts, moves_in, standings, transcript, with_game }
-import ./valley { Count, Point, Seat, seats }
+import ./valley { Point, seats }
 
 fn Rival.decisions(self, view: View, doubt: Doubt? = none) -> List<Action> {
   var whims = random.new(1)
